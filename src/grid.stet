@@ -10,3 +10,13 @@ pub data Square is Json { x: Coordinate, y: Coordinate }
 pub data Grid is Json { width: Side, height: Side }
 
 pub fn Grid.has(self, square: Square) -> Bool { square.x < @width and square.y < @height }
+
+// Returns a value for each square, as rows from north to south.
+pub fn Grid.rows<T>(self, value_at: fn(Square) -> T) -> List<List<T>> {
+  List.filled_by(@height, y => List.filled_by(@width, x => value_at(Square { x, y })))
+}
+
+// Returns a map with one character for each square, and a line for each row.
+pub fn Grid.draw(self, symbol_at: fn(Square) -> u8) -> List<Text> {
+  @rows(symbol_at).map(row => row.utf8_lossy())
+}

@@ -1,0 +1,111 @@
+// The trouble in a field, and how it's seeded, treated and grows.
+import json { Json }
+import ./grid { Coordinate, Grid, Square }
+
+pub const worst_level = 9
+
+// How bad one kind of trouble is on one square. 0 is healthy.
+pub type Level = Int where 0 <= it <= worst_level
+
+// Trouble spreads to the four squares beside it once it has reached `spreads_at`.
+pub table Trouble | spreads_at: Int {
+  dry             | 4
+  weeds           | 3
+}
+
+pub type Radius = Int where 0 <= it <= 8
+
+// A disc of trouble.
+pub data Patch is Json {
+  trouble: Trouble,
+  x: Coordinate,
+  y: Coordinate,
+  radius: Radius,
+  level: Level,
+}
+
+fn Patch.covers(self, square: Square) -> Bool {
+  (square.x - @x) * (square.x - @x) + (square.y - @y) * (square.y - @y) <= @radius * @radius
+}
+
+// Asks for one square to be watered, if its trouble is dry, or sprayed, if it's weeds.
+pub data Mark is Json { trouble: Trouble, x: Coordinate, y: Coordinate }
+
+pub data Levels { dry: Level, weeds: Level }
+
+pub fn Levels.of(self, trouble: Trouble) -> Level {
+  match trouble {
+    :dry => @dry
+    :weeds => @weeds
+  }
+}
+
+pub type Field { pub readonly grid: Grid, rows: List<List<Levels>> }
+  claim @rows.size == @grid.height and every row in @rows { row.size == @grid.width }
+
+pub fn Field.healthy(grid: Grid) -> Field { field_from(grid, (_, _) => 0) }
+
+fn field_from(grid: Grid, level_at: fn(Square, Trouble) -> Level) -> Field {
+  rows =
+    grid.rows(square => Levels { dry: level_at(square, :dry), weeds: level_at(square, :weeds) })
+  Field { grid, rows }
+}
+
+// There's no trouble beyond the field's edge.
+pub fn Field.level(self, x: Int, y: Int, trouble: Trouble) -> Level {
+  if 0 <= x < @grid.width and 0 <= y < @grid.height { @rows[y][x].of(trouble) } else { 0 }
+}
+
+// Where patches overlap, or there's trouble already, the worst level counts.
+pub fn Field.seeded(self, patch: Patch) -> Field {
+  claim result.grid == @grid
+  claim every square: Square, trouble: Trouble {
+    result.level(square.x, square.y, trouble) >= @level(square.x, square.y, trouble)
+  }
+
+  field_from(@grid, (square, trouble) => {
+    level = @level(square.x, square.y, trouble)
+    if trouble == patch.trouble and patch.covers(square) { max(level, patch.level) } else { level }
+  })
+}
+
+pub fn Field.treated(self, marks: Set<Mark>) -> Field {
+  claim result.grid == @grid
+  claim every mark: Mark {
+    result.level(mark.x, mark.y, mark.trouble)
+      == if marks.has(mark) { 0 } else { @level(mark.x, mark.y, mark.trouble) }
+  }
+
+  field_from(@grid, (square, trouble) => {
+    level = @level(square.x, square.y, trouble)
+    if level > 0 and marks.has(Mark { trouble, x: square.x, y: square.y }) { 0 } else { level }
+  })
+}
+
+// Returns the field one night later.
+pub fn Field.grown(self) -> Field {
+  claim result.grid == @grid
+  claim every square: Square, trouble: Trouble {
+    before = @level(square.x, square.y, trouble)
+    after = result.level(square.x, square.y, trouble)
+    if 0 < before < worst_level { after == before + 1 } else { before <= after <= before + 1 }
+  }
+
+  field_from(@grid, (Square { x, y }, trouble) => {
+    level = @level(x, y, trouble)
+    if level > 0 { return min(level + 1, worst_level) }
+    worst_beside = max(
+      max(@level(x - 1, y, trouble), @level(x + 1, y, trouble)),
+      max(@level(x, y - 1, trouble), @level(x, y + 1, trouble)),
+    )
+    if worst_beside >= trouble.spreads_at { 1 } else { 0 }
+  })
+}
+
+// Returns a digit for each square's level, with a dot for a healthy one.
+pub fn Field.map(self, trouble: Trouble) -> List<Text> {
+  @grid.draw(square => {
+    level = @level(square.x, square.y, trouble)
+    if level == 0 { '.' } else { '0' + u8(level) }
+  })
+}
