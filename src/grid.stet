@@ -20,3 +20,11 @@ pub fn Grid.rows<T>(self, value_at: fn(Square) -> T) -> List<List<T>> {
 pub fn Grid.draw(self, symbol_at: fn(Square) -> u8) -> List<Text> {
   @rows(symbol_at).map(row => row.utf8_lossy())
 }
+
+// Returns each square once, row by row.
+pub fn Grid.squares(self) -> List<Square> {
+  claim result.size == @width * @height
+  claim every i, square in result { @has(square) and square.y * @width + square.x == i }
+
+  List.filled_by(@width * @height, i => Square { x: i % @width, y: i / @width })
+}

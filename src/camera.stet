@@ -1,0 +1,194 @@
+// What the camera sees along a flight, and what it reports.
+//
+// At each height the field is cut into tiles, counted from its northwest corner. The camera has
+// three pixels by three, which take in the tile beneath the drone and the eight around it.
+import json { Json }
+import ./field { Field, Level, Trouble }
+import ./flight { Height, Leg }
+import ./grid { Grid, Square }
+
+// A place where the camera takes a picture.
+pub data Shot { square: Square, height: Height }
+
+// Returns a shot at each end of the leg, and at the nearest square in each column or row between.
+pub fn shots_along(leg: Leg) -> List<Shot> {
+  steps = max(max((leg.to.x - leg.from.x).abs(), (leg.to.y - leg.from.y).abs()), 1)
+  List.filled_by(steps + 1, step => {
+    x = part_way(leg.from.x, leg.to.x, step, steps)
+    y = part_way(leg.from.y, leg.to.y, step, steps)
+    Shot { square: Square { x, y }, height: leg.height }
+  })
+}
+
+// Rounds a half up in either direction, so that the way home is over the same squares.
+fn part_way(from: Int, to: Int, step: Int, steps: Int) -> Int {
+  require steps > 0
+
+  (2 * (from * steps + (to - from) * step) + steps) / (2 * steps)
+}
+
+data Tile { height: Height, column: Int, row: Int }
+
+fn tile_at(square: Square, height: Height) -> Tile {
+  Tile { height, column: square.x / height.tile_side, row: square.y / height.tile_side }
+}
+
+spec fn Shot.takes_in(self, tile: Tile) -> Bool {
+  tile.height == @height
+    and -1 <= tile.column - @square.x / @height.tile_side <= 1
+    and -1 <= tile.row - @square.y / @height.tile_side <= 1
+}
+
+// The definition of "in the camera's view" that the claims are about.
+pub spec fn Shot.sees(self, square: Square) -> Bool {
+  side = @height.tile_side
+  -1 <= square.x / side - @square.x / side <= 1 and -1 <= square.y / side - @square.y / side <= 1
+}
+
+// The tiles that some shots took in. Those near an edge may be partly or wholly off the field.
+pub type View { tiles: Set<Tile> }
+
+pub fn View.of(shots: [Shot]) -> View {
+  claim every tile: Tile {
+    result.tiles.has(tile) == any shot in shots { shot.takes_in(tile) }
+  }
+
+  var view = View { tiles: Set() }
+  for done, shot in shots {
+    invariant every tile: Tile {
+      view.tiles.has(tile) == any earlier in shots[..done] { earlier.takes_in(tile) }
+    }
+
+    view.add(shot)
+  }
+
+  view
+}
+
+fn View.add(edit self, shot: Shot) {
+  claim every tile: Tile {
+    @tiles.has(tile) == ((old @tiles).has(tile) or shot.takes_in(tile))
+  }
+
+  Tile { height, column, row } = tile_at(shot.square, shot.height)
+  for each_row in [row - 1, row, row + 1] {
+    for each_column in [column - 1, column, column + 1] {
+      @tiles.add(Tile { height, column: each_column, row: each_row })
+    }
+  }
+}
+
+pub fn View.has(self, square: Square) -> Bool {
+  Height.all.any(height => @tiles.has(tile_at(square, height)))
+}
+
+// Returns how many of the field's squares were seen.
+pub fn coverage(grid: Grid, shots: [Shot]) -> Int {
+  claim result == grid.squares().count(square => any shot in shots { shot.sees(square) })
+
+  view = View.of(shots)
+  grid.squares().count(square => view.has(square))
+}
+
+// The average levels in the tile whose northwest square is at x and y, to the nearest whole level.
+pub data Reading is Json { x: Int, y: Int, side: Int, dry: Level, weeds: Level }
+
+// Returns one reading for each tile that was seen, with the finest first.
+pub fn readings(field: Field, shots: [Shot]) -> List<Reading> {
+  tiles_seen(field.grid, shots).map(tile => read_tile(field, tile))
+}
+
+fn tiles_seen(grid: Grid, shots: [Shot]) -> List<Tile> {
+  claim every tile in result { not tile.squares(grid).is_empty() }
+  claim every tile in result {
+    any shot in shots { shot.takes_in(tile) }
+  }
+
+  View.of(shots).tiles
+    .keys()
+    .filter(tile => not tile.squares(grid).is_empty())
+    .sorted_by(tile => (tile.height.tile_side, tile.row, tile.column))
+}
+
+// Returns those of the tile's squares that are on the field.
+fn Tile.squares(self, grid: Grid) -> List<Square> {
+  claim every square in result { grid.has(square) and tile_at(square, @height) == self }
+
+  side = @height.tile_side
+  var squares = List<Square>()
+  for y in max(@row * side, 0)..min((@row + 1) * side, grid.height) {
+    for x in max(@column * side, 0)..min((@column + 1) * side, grid.width) {
+      squares.push(Square { x, y })
+    }
+  }
+
+  squares
+}
+
+fn read_tile(field: Field, tile: Tile) -> Reading {
+  (side, squares) = (tile.height.tile_side, tile.squares(field.grid))
+  Reading {
+    x: tile.column * side,
+    y: tile.row * side,
+    side,
+    dry: average(field, squares, :dry),
+    weeds: average(field, squares, :weeds),
+  }
+}
+
+fn average(field: Field, squares: [Square], trouble: Trouble) -> Level {
+  require not squares.is_empty()
+
+  total = squares.sum(square => Int(field.level(square.x, square.y, trouble)))
+  (2 * total + squares.size) / (2 * squares.size)
+}
+
+// Two fields that differ only outside the camera's view give the same readings.
+pub proof fn readings_ignore_the_unseen(a: Field, b: Field, shots: [Shot]) {
+  require a.grid == b.grid
+  require every square: Square, trouble: Trouble {
+    if any shot in shots { shot.sees(square) } {
+      a.level(square.x, square.y, trouble) == b.level(square.x, square.y, trouble)
+    }
+  }
+
+  claim readings(a, shots) == readings(b, shots)
+
+  tiles = tiles_seen(a.grid, shots)
+  prove every tile in tiles { read_tile(a, tile) == read_tile(b, tile) } by {
+    prove every square in tile.squares(a.grid) {
+      any shot in shots { shot.sees(square) }
+    }
+
+    same_levels_same_average(a, b, tile.squares(a.grid), :dry)
+    same_levels_same_average(a, b, tile.squares(a.grid), :weeds)
+  }
+}
+
+proof fn same_levels_same_average(a: Field, b: Field, squares: [Square], trouble: Trouble) {
+  require not squares.is_empty()
+  require every square in squares {
+    a.level(square.x, square.y, trouble) == b.level(square.x, square.y, trouble)
+  }
+
+  claim average(a, squares, trouble) == average(b, squares, trouble)
+}
+
+// Passing again over ground that has been seen, at any height, adds nothing to the coverage.
+pub proof fn overlap_adds_nothing(grid: Grid, first: [Shot], again: [Shot], both: [Shot]) {
+  require both == first + again
+  require every square: Square {
+    if any shot in again { shot.sees(square) } {
+      any shot in first { shot.sees(square) }
+    }
+  }
+
+  claim coverage(grid, both) == coverage(grid, first)
+}
+
+// The harm to rule out: a view that reaches far from the drone, or misses the ground beneath it.
+pub proof fn the_view_is_near_the_drone(shot: Shot, square: Square) {
+  spec distance = max((square.x - shot.square.x).abs(), (square.y - shot.square.y).abs())
+  claim if shot.sees(square) { distance < 2 * shot.height.tile_side }
+  claim if distance <= shot.height.tile_side { shot.sees(square) }
+}
