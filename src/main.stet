@@ -8,10 +8,15 @@ import server/auth
 import server/config
 import server/http
 import server/members
+import server/private_rows
 import server/saved_state
+import ./access
 import ./accounts
 import ./farms
 import ./state { database }
+
+// These are the only ways to learn what's in a field.
+claim never uses private_rows.read_as except [access.outbreaks]
 
 fn add_routes(edit router: http.Router<Text>) {
   accounts.add_routes(edit router)

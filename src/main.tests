@@ -20,13 +20,57 @@ fn is_refusal(reply: Reply, status: Int, code: Str) -> Bool {
   reply.status() == status and reply.text_at("error") == code
 }
 
-const small_farm = `{"name":"Home","grid":{"width":24,"height":16},"launch":{"x":1,"y":1}}`
+// Three days, of which the second is windy. There are weeds at (10, 1), and dry ground comes later.
+const small_farm = `{"name":"Home",`
+  + `"setup":{"grid":{"width":24,"height":16},"launch":{"x":1,"y":1},"days":3,`
+  + `"winds":[{"east":0,"south":0},{"east":6,"south":0}],`
+  + `"battery":{"joules":5000,"reserve":1000},"treatments_per_day":3},`
+  + `"outbreaks":[{"patch":{"trouble":"weeds","x":10,"y":1,"radius":0,"level":3}},`
+  + `{"day":2,"patch":{"trouble":"dry","x":20,"y":12,"radius":0,"level":2}}]}`
 
-test "a farm is created, unless its launch point is off the field" {
+// Returns the farm's path.
+fn create_farm(instructor: TestClient, body: Str = small_farm) -> Text {
+  id = instructor.post("/farms", body).text_at("id")
+  "/farms/{id}"
+}
+
+test "a farm has to make sense" {
   with_server(() => {
     ida = sign_up("ida")
-    expect ida.post("/farms", small_farm).int_at("grid.width") == 24
-    expect is_refusal(ida.post("/farms", small_farm.replace(`"y":1`, `"y":16`)), 400, "off_field")
+    for (good, bad) in [
+      (`"launch":{"x":1,`, `"launch":{"x":24,`),
+      (`"x":20`, `"x":24`),
+      (`"day":2`, `"day":4`),
+      (`"reserve":1000`, `"reserve":5000`),
+      (`"east":6`, `"east":8`),
+      (`"width":24`, `"width":65`),
+    ] {
+      expect ida.post("/farms", small_farm.replace(good, bad)).status() == 400
+    }
+  })
+}
+
+test "days end once each, in order, and the winds repeat" {
+  with_server(() => {
+    ida = sign_up("ida")
+    farm = create_farm(ida)
+    expect ida.get(farm).int_at("today") == 1
+    expect is_refusal(ida.post("{farm}/days/2/end", ""), 409, "not_today")
+    expect ida.post("{farm}/days/1/end", "").int_at("wind.east") == 6
+    expect is_refusal(ida.post("{farm}/days/1/end", ""), 409, "not_today")
+    expect ida.post("{farm}/days/2/end", "").int_at("wind.east") == 0
+    expect ida.post("{farm}/days/3/end", "").json_at("today") == "null"
+    expect is_refusal(ida.post("{farm}/days/4/end", ""), 409, "season_over")
+  })
+}
+
+test "an instructor can review the outbreaks, and delete the farm" {
+  with_server(() => {
+    ida = sign_up("ida")
+    farm = create_farm(ida)
+    expect ida.get("{farm}/outbreaks").int_at("outbreaks.1.patch.x") == 20
+    expect ida.delete(farm).status() == 204
+    expect ida.get(farm).status() == 404
   })
 }
 
@@ -42,7 +86,8 @@ test "an old session needs the password to delete the account" {
 // The next two tests find each route by themselves, starting from what this sets up.
 fn set_up_class(name: Str) -> Customer {
   (instructor, spare) = (sign_up(name), log_in(name))
-  _ = instructor.post("/farms", small_farm.replace("Home", name))
+  farm = create_farm(instructor, small_farm.replace("Home", name))
+  _ = instructor.post("{farm}/days/1/end", "")
   Customer { people: [instructor], leavers: [(spare, spare.new_request("POST", "/logout", ""))] }
 }
 

@@ -1,14 +1,30 @@
 // The stored data, and the rules that every change to it has to pass.
+import error
+import server/private_rows { Private }
 import server/saved_state { Tx }
 import server/store
-import ./grid { Grid, Square }
+import ./season { Day, Outbreaks, Setup }
 
-pub const max_farms_per_instructor = 50
+const max_farms_per_instructor = 50
 
 pub type FarmName = Text where 1 <= it.char_count() <= 80
 
 // What everyone on a farm may know about it.
-pub data Farm { instructor: Text, name: FarmName, grid: Grid, launch: Square }
+pub data Farm { instructor: Text, name: FarmName, setup: Setup, days_ended: Size = 0 }
+  where days_ended <= setup.days
+
+pub fn Farm.is_over(self) -> Bool { @days_ended == @setup.days }
+
+pub fn Farm.today(self) -> Day? {
+  if @is_over() { none } else { @days_ended + 1 }
+}
+
+pub fn Farm.check_is_today(self, day: Day) {
+  today = @today() else fail error.conflict("The season is over.", code: "season_over")
+  if day != today {
+    fail error.conflict("Today is day {today}.", code: "not_today")
+  }
+}
 
 pub data FarmIndexes { instructor: store.Index<Text> }
 
@@ -16,26 +32,57 @@ pub FarmIndexes is store.Indexes<Text, Farm> {
   fn add_keys(edit self, _id: Text, farm: Farm) { @instructor.add(farm.instructor) }
 }
 
-pub type State { pub farms: store.Table<Text, Farm, store.InMemory, FarmIndexes> = store.Table() }
+pub data Seeding { outbreaks: Outbreaks }
+
+pub type State {
+  pub farms: store.Table<Text, Farm, store.InMemory, FarmIndexes> = store.Table(),
+  // By farm. Only access.stet can look inside one.
+  pub seedings: store.Table<Text, Private<Seeding>> = store.Table(),
+}
+
 pub State is store.Tables
 
 pub const database = saved_state.Database<State>.new()
 
+pub fn State.remove_farm(edit self, id: Str) {
+  State { farms: _, seedings: _ } = self  // A new table won't compile until it's listed here.
+  @farms.remove(id)
+  @seedings.remove(id)
+}
+
 // Deletes a removed member's farms. The library calls it as that member.
 pub fn State.remove_member(edit self, edit tx: Tx, _member_id: Str) {
-  State { farms: _ } = self  // A new table won't compile until it's listed here.
-  for id in @farms.all_with_key(it => it.instructor, tx.user_id).keys() { @farms.remove(id) }
+  for id in @farms.all_with_key(it => it.instructor, tx.user_id).keys() { @remove_farm(id) }
 }
 
 pub State is saved_state.Stored {
   keeps_members = true
 
   fn rules(before: State, after: State, edit tx: Tx) {
-    State { farms } = after  // A new table won't compile until it's listed here.
+    State { farms, seedings } = after  // A new table won't compile until it's listed here.
 
     by_instructor = farms.all_old_rows(before.farms, farm => farm.instructor == tx.user_id)
       and farms.all_new_values(before.farms, farm => farm.instructor, id => id == tx.user_id)
     tx.guard_rule("only its instructor can change a farm", by_instructor)
+
+    // Readings and harvests are worked out from the setup and the seeding, so changing either would
+    // rewrite the past.
+    only_days_pass = farms.all_changes(before.farms, (_, old_farm, new_farm) => {
+      (some(was), some(now)) = (old_farm, new_farm) else return true
+      now.setup == was.setup and was.days_ended <= now.days_ended <= was.days_ended + 1
+    })
+
+    tx.guard_rule("a farm keeps its setup, and its days end in order", only_days_pass)
+
+    seeded_once = seedings.all_changes(
+      before.seedings,
+      (id, _, _) => farms.has(id) != before.farms.has(id),
+    )
+      and farms.all_changes(before.farms, (id, _, _) => {
+        farms.has(id) == before.farms.has(id) or farms.has(id) == seedings.has(id)
+      })
+
+    tx.guard_rule("a seeding comes and goes with its farm", seeded_once)
 
     few_farms = farms.count_by(it => it.instructor, tx.user_id) <= max_farms_per_instructor
     tx.guard_rule(

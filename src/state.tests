@@ -1,19 +1,26 @@
 // These tests break each rule in `State.rules` on purpose. The routes never do, so nothing else
 // would notice if a rule were weakened or removed.
+import ./field { Patch }
+import ./grid { Grid, Square }
+import ./season { Outbreak }
 
-fn farm_of(instructor: Str) -> Farm {
-  Farm {
-    instructor,
-    name: "Home",
-    grid: Grid { width: 8, height: 8 },
-    launch: Square { x: 0, y: 0 },
-  }
+fn seeding(farm_id: Str, day: Day) -> Private<Seeding> {
+  patch = Patch { trouble: :weeds, x: 3, y: 3, radius: 0, level: 1 }
+  Private(farm_id, Seeding { outbreaks: [Outbreak { day, patch }] })
 }
 
-// Ida teaches on the farm "f".
+fn State.add_farm(edit self, id: Str, instructor: Str) {
+  setup = Setup { grid: Grid { width: 48, height: 8 }, launch: Square { x: 0, y: 0 } }
+  @farms.insert(id, Farm { instructor, name: "Home", setup, days_ended: 1 })
+  @seedings.insert(id, seeding(id, day: 1))
+}
+
+fn State.edit_farm(edit self, make_edit: fn(edit Farm)) { expect @farms.update("f", make_edit) }
+
+// Ida teaches on the farm "f", where it's day 2.
 fn sample_state() -> State {
   var state = State {}
-  state.farms.insert("f", farm_of("ida"))
+  state.add_farm("f", "ida")
   state
 }
 
@@ -27,22 +34,31 @@ fn is_allowed(user_id: Str, make_edit: fn(edit State)) -> Bool {
 }
 
 test "only its instructor can change a farm" {
-  expect is_allowed("ida", state => state.farms.remove("f"))
-  expect not is_allowed("bo", state => state.farms.remove("f"))
-  expect not is_allowed("bo", state => state.farms.insert("g", farm_of("ida")))
+  expect is_allowed("ida", state => state.remove_farm("f"))
+  expect not is_allowed("bo", state => state.remove_farm("f"))
+  expect not is_allowed("bo", state => state.add_farm("g", "ida"))
+}
+
+test "a farm keeps its setup, and its days end in order" {
+  expect is_allowed("ida", state => state.edit_farm(farm => farm.days_ended = 2))
+  expect not is_allowed("ida", state => state.edit_farm(farm => farm.days_ended = each(0, 3)))
+  expect not is_allowed("ida", state => state.edit_farm(farm => farm.setup.battery.reserve = 0))
+}
+
+test "a seeding comes and goes with its farm" {
+  expect not is_allowed("ida", state => state.seedings.put(each("f", "g"), seeding("f", day: 2)))
+  expect not is_allowed("ida", state => state.seedings.remove("f"))
+  expect not is_allowed("ida", state => state.farms.remove("f"))
 }
 
 test "an instructor has at most 50 farms" {
-  expect is_allowed("ida", state => for i in 1..50 { state.farms.insert("{i}", farm_of("ida")) })
-  expect not is_allowed(
-    "ida",
-    state => for i in 1..51 { state.farms.insert("{i}", farm_of("ida")) },
-  )
+  expect is_allowed("ida", state => for i in 1..50 { state.add_farm("{i}", "ida") })
+  expect not is_allowed("ida", state => for i in 1..51 { state.add_farm("{i}", "ida") })
 }
 
 test "a removed member's farms are deleted, and nobody else's are" {
   var state = sample_state(), tx = saved_state.fake_tx("ida", Moment.epoch())
-  state.farms.insert("g", farm_of("bo"))
+  state.add_farm("g", "bo")
   state.remove_member(edit tx, "ida")
-  expect state.farms.all().keys() == ["g"]
+  expect state.farms.all().keys() == ["g"] and state.seedings.all().keys() == ["g"]
 }

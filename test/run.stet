@@ -25,7 +25,8 @@ fn main() {
   login = Login { name: "ann", password: "a long password" }
   token = api.post_json<Joined>("/join", json.encode(login)).token
   api.auth = web.bearer_from_secret(copy token, url)
-  farm = `{"name":"Home","grid":{"width":64,"height":64},"launch":{"x":0,"y":0}}`
+  farm: Text = `{"name":"Home","setup":{"grid":{"width":64,"height":64},"launch":{"x":0,"y":0}},`
+    + `"outbreaks":[{"patch":{"trouble":"dry","x":9,"y":9,"radius":1,"level":1}}]}`
   _ = api.post_json<Created>("/farms", farm)
 
   // On Windows, :term is a kill.

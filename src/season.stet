@@ -1,0 +1,37 @@
+// How a season is set up, and how it unfolds from day to day.
+import json { Json }
+import ./field { Patch }
+import ./flight { Battery, Wind }
+import ./grid { Grid, Square }
+
+pub const max_days = 30
+
+pub type Day = Int where 1 <= it <= max_days
+pub type Winds = List<Wind> where 1 <= it.size <= max_days
+pub type TreatmentLimit = Int where 1 <= it <= 200
+
+const breezy_week: Winds = [
+  Wind { east: 2, south: 0 },
+  Wind { east: 4, south: 1 },
+  Wind { east: 7, south: 4 },
+  Wind { east: 1, south: 5 },
+  Wind { east: 0, south: 0 },
+  Wind { east: -3, south: -2 },
+  Wind { east: -2, south: -7 },
+]
+
+// The part of an instructor's choices that trainees may know.
+pub data Setup is Json {
+  grid: Grid,
+  launch: Square,
+  days: Day = 14,
+  winds: Winds = breezy_week,  // These repeat if the season is longer.
+  battery: Battery = Battery { joules: 15_000, reserve: 3_000 },
+  treatments_per_day: TreatmentLimit = 16,
+} where grid.has(launch), "has its launch point off the field"
+
+pub fn Setup.wind(self, day: Day) -> Wind { @winds[(day - 1) % @winds.size] }
+
+// A patch, and the morning on which it breaks out.
+pub data Outbreak is Json { day: Day = 1, patch: Patch }
+pub type Outbreaks = List<Outbreak> where 1 <= it.size <= 50
