@@ -2,7 +2,7 @@
 import error
 import server/private_rows
 import ./season { Outbreaks }
-import ./state { Farm, State }
+import ./state { Farm, State, Trainee }
 
 // Someone who belongs on a farm.
 pub check Viewer { pub readonly id: Text, pub readonly farm_id: Text, pub readonly farm: Farm }
@@ -10,7 +10,10 @@ pub check Viewer { pub readonly id: Text, pub readonly farm_id: Text, pub readon
 // A stranger gets 404, as if the farm didn't exist.
 pub fn viewer(state: State, member_id: Str, farm_id: Str) -> Viewer {
   farm = error.found(state.farms.get(farm_id))
-  if farm.instructor != member_id { fail error.not_found() }
+  if farm.instructor != member_id and not state.trainees.has((farm_id, member_id)) {
+    fail error.not_found()
+  }
+
   Viewer { id: member_id, farm_id, farm }
 }
 
@@ -24,6 +27,37 @@ pub fn instructor(state: State, member_id: Str, farm_id: Str) -> Viewer {
   }
 
   found
+}
+
+// One trainee's place on a farm.
+pub check Seat {
+  pub readonly farm_id: Text,
+  pub readonly farm: Farm,
+  pub readonly trainee_id: Text,
+  pub readonly trainee: Trainee,
+}
+
+pub fn Seat.key(self) -> (Text, Text) { (@farm_id, @trainee_id) }
+
+// `who` is a trainee's id, or "me". A classmate's seat gets 404, as if they weren't enrolled.
+pub fn seat(state: State, viewer: Viewer, who: Str) -> Seat {
+  claim if succeeds {
+    result.trainee_id == viewer.id or viewer.id == viewer.farm.instructor
+  }
+
+  claim if succeeds { result.farm_id == viewer.farm_id }
+
+  trainee_id: Text = if who == "me" { viewer.id } else { who }
+  if trainee_id != viewer.id and not viewer.is_instructor() { fail error.not_found() }
+  trainee = error.found(state.trainees.get((viewer.farm_id, trainee_id)))
+  Seat { farm_id: viewer.farm_id, farm: viewer.farm, trainee_id, trainee }
+}
+
+pub fn class(state: State, instructor: Viewer) -> List<Seat> {
+  state.trainees.all()
+    .under(instructor.farm_id)
+    .keys()
+    .map(((_, id)) => seat(state, instructor, id))
 }
 
 // Returns what's really in the field.

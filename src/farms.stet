@@ -12,6 +12,8 @@ import ./state { database, Farm, FarmName, Seeding }
 
 pub fn add_routes(edit router: http.Router<Text>) {
   router.write("POST /farms", create)
+  router.read("GET /farms", list_taught)
+  router.read("GET /enrollments", list_enrolled)
   router.read("GET /farms/:farm", show)
   router.write("DELETE /farms/:farm", delete)
   router.read("GET /farms/:farm/outbreaks", show_outbreaks)
@@ -44,6 +46,31 @@ fn create(caller: SignedIn<Text>, request: Request, new: NewFarm) -> Response {
     state.farms.insert(id, Farm { instructor: tx.user_id, name: new.name, setup: new.setup })
     state.seedings.insert(id, Private(id, Seeding { outbreaks: new.outbreaks }))
     Created(briefing(access.viewer(state, tx.user_id, id))).respond()
+  })
+}
+
+data FarmList { farms: List<Briefing>, next: Text? = none }
+FarmList is Json { writes_null = true }
+
+fn list_taught(caller: SignedIn<Text>, request: Request) -> FarmList {
+  database.read(request, state => {
+    ids = state.farms.all_with_key(it => it.instructor, caller.id).keys()
+    FarmList { farms: ids.map(id => briefing(access.viewer(state, caller.id, id))) }
+  })
+}
+
+data PageWanted is http.Query { from: Text = "" }
+
+// Any number of instructors may enroll one trainee, so this list comes in pages.
+fn list_enrolled(caller: SignedIn<Text>, request: Request, wanted: PageWanted) -> FarmList {
+  database.read(request, state => {
+    page = state.trainees
+      .all_with_key(it => it.member, caller.id)
+      .page(wanted.from, 50, ((id, _), _) => id)
+    FarmList {
+      farms: page.items.map(id => briefing(access.viewer(state, caller.id, id))),
+      next: page.next,
+    }
   })
 }
 

@@ -14,6 +14,7 @@ import ./access
 import ./accounts
 import ./farms
 import ./state { database }
+import ./trainees
 
 // These are the only ways to learn what's in a field.
 claim never uses private_rows.read_as except [access.outbreaks]
@@ -21,6 +22,7 @@ claim never uses private_rows.read_as except [access.outbreaks]
 fn add_routes(edit router: http.Router<Text>) {
   accounts.add_routes(edit router)
   farms.add_routes(edit router)
+  trainees.add_routes(edit router)
   router.health("/healthz", () => true)
 }
 

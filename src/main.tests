@@ -1,4 +1,5 @@
 // These tests run the real server on a simulated network, disk and clock.
+import json
 import server/access_test { Customer }
 import server/request_search
 import server/scenarios { Reply, TestClient, anonymous, as_user, day, wait }
@@ -74,6 +75,70 @@ test "an instructor can review the outbreaks, and delete the farm" {
   })
 }
 
+// Returns the path of the trainee's season.
+fn enroll(instructor: TestClient, farm: Str, name: Str) -> Text {
+  id = instructor.post("{farm}/trainees", json.object().put("name", name).finish()).text_at("id")
+  "{farm}/trainees/{id}"
+}
+
+// Ida is the instructor, and Ann is her trainee.
+fn with_class(scenario: fn(TestClient, TestClient, Str)) {
+  with_server(() => {
+    (ida, ann) = (sign_up("ida"), sign_up("ann"))
+    farm = create_farm(ida)
+    _ = enroll(ida, farm, "ann")
+    scenario(ida, ann, farm)
+  })
+}
+
+fn end_days(instructor: TestClient, farm: Str, days: [Int]) {
+  for number in days {
+    expect instructor.post("{farm}/days/{number}/end", "").status() == 200
+  }
+}
+
+test "an instructor enrolls members by name, once each, until the season is over" {
+  with_class((ida, ann, farm) => {
+    expect ida.get("{farm}/trainees").text_at("trainees.0.name") == "ann"
+    expect ida.get("/farms").int_at("farms.size") == 1
+      and ann.get("/farms").int_at("farms.size") == 0
+    expect ann.get("/enrollments").text_at("farms.0.name") == "Home"
+    expect is_refusal(ida.post("{farm}/trainees", `{"name":"ANN"}`), 409, "already_enrolled")
+    expect is_refusal(ida.post("{farm}/trainees", `{"name":"bo"}`), 400, "unknown_name")
+    end_days(ida, farm, [1, 2, 3])
+    expect is_refusal(ida.post("{farm}/trainees", `{"name":"ida"}`), 409, "season_over")
+  })
+}
+
+test "a trainee can't do the instructor's work, or see the outbreaks before the harvest" {
+  with_class((ida, ann, farm) => {
+    for reply in [
+      ann.post("{farm}/days/1/end", ""),
+      ann.post("{farm}/trainees", `{"name":"ida"}`),
+      ann.get("{farm}/trainees"),
+      ann.delete(farm),
+    ] {
+      expect is_refusal(reply, 403, "not_instructor")
+    }
+
+    end_days(ida, farm, [1, 2])
+    expect is_refusal(ann.get("{farm}/outbreaks"), 403, "hidden")
+    end_days(ida, farm, [3])
+    expect ann.get("{farm}/outbreaks").int_at("outbreaks.size") == 2
+  })
+}
+
+test "a trainee can leave or be removed, but not by a classmate" {
+  with_class((ida, ann, farm) => {
+    bo = sign_up("bo")
+    bo_season = enroll(ida, farm, "bo")
+    expect ann.delete(bo_season).status() == 404
+    expect ida.delete(bo_season).status() == 204
+      and ann.delete("{farm}/trainees/me").status() == 204
+    expect ann.get(farm).status() == 404 and bo.get(farm).status() == 404
+  })
+}
+
 test "an old session needs the password to delete the account" {
   with_server(() => {
     ann = sign_up("ann")
@@ -85,15 +150,22 @@ test "an old session needs the password to delete the account" {
 
 // The next two tests find each route by themselves, starting from what this sets up.
 fn set_up_class(name: Str) -> Customer {
-  (instructor, spare) = (sign_up(name), log_in(name))
+  (instructor, trainee, spare) = (sign_up(name), sign_up("{name}-1"), sign_up("{name}-2"))
   farm = create_farm(instructor, small_farm.replace("Home", name))
-  _ = instructor.post("{farm}/days/1/end", "")
-  Customer { people: [instructor], leavers: [(spare, spare.new_request("POST", "/logout", ""))] }
+  _ = enroll(instructor, farm, "{name}-1")
+  spare_season = enroll(instructor, farm, "{name}-2")
+  end_days(instructor, farm, [1])
+  Customer {
+    people: [instructor, trainee],
+    leavers: [(spare, instructor.new_request("DELETE", spare_season, ""))],
+  }
 }
 
 test "each route keeps classes apart" {
   set_time_limit(5m)
-  access_test.run(with_server, set_up_class)
+
+  // An instructor may enroll any member whose name they know.
+  access_test.run(with_server, set_up_class, [:shared_input("POST /farms/:farm/trainees", "name")])
 }
 
 test "no sequence of requests breaks a rule" (seed: request_search.Seed) {

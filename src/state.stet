@@ -6,6 +6,7 @@ import server/store
 import ./season { Day, Outbreaks, Setup }
 
 const max_farms_per_instructor = 50
+const max_trainees_per_farm = 100
 
 pub type FarmName = Text where 1 <= it.char_count() <= 80
 
@@ -34,10 +35,20 @@ pub FarmIndexes is store.Indexes<Text, Farm> {
 
 pub data Seeding { outbreaks: Outbreaks }
 
+pub data Trainee { name: Text }
+
+pub data TraineeIndexes { member: store.Index<Text> }
+
+pub TraineeIndexes is store.Indexes<(Text, Text), Trainee> {
+  fn add_keys(edit self, key: (Text, Text), _trainee: Trainee) { @member.add(key.1) }
+}
+
 pub type State {
   pub farms: store.Table<Text, Farm, store.InMemory, FarmIndexes> = store.Table(),
   // By farm. Only access.stet can look inside one.
   pub seedings: store.Table<Text, Private<Seeding>> = store.Table(),
+  // By farm and member.
+  pub trainees: store.Table<(Text, Text), Trainee, store.InMemory, TraineeIndexes> = store.Table(),
 }
 
 pub State is store.Tables
@@ -45,21 +56,25 @@ pub State is store.Tables
 pub const database = saved_state.Database<State>.new()
 
 pub fn State.remove_farm(edit self, id: Str) {
-  State { farms: _, seedings: _ } = self  // A new table won't compile until it's listed here.
+  // A new table won't compile until it's listed here.
+  State { farms: _, seedings: _, trainees: _ } = self
   @farms.remove(id)
   @seedings.remove(id)
+  _ = @trainees.remove_range(:under(id))
 }
 
-// Deletes a removed member's farms. The library calls it as that member.
+// Deletes a removed member's farms and seasons. The library calls it as that member.
 pub fn State.remove_member(edit self, edit tx: Tx, _member_id: Str) {
   for id in @farms.all_with_key(it => it.instructor, tx.user_id).keys() { @remove_farm(id) }
+  for key in @trainees.all_with_key(it => it.member, tx.user_id).keys() { @trainees.remove(key) }
 }
 
 pub State is saved_state.Stored {
   keeps_members = true
 
   fn rules(before: State, after: State, edit tx: Tx) {
-    State { farms, seedings } = after  // A new table won't compile until it's listed here.
+    // A new table won't compile until it's listed here.
+    State { farms, seedings, trainees } = after
 
     by_instructor = farms.all_old_rows(before.farms, farm => farm.instructor == tx.user_id)
       and farms.all_new_values(before.farms, farm => farm.instructor, id => id == tx.user_id)
@@ -83,6 +98,26 @@ pub State is saved_state.Stored {
       })
 
     tx.guard_rule("a seeding comes and goes with its farm", seeded_once)
+
+    rightly_enrolled = trainees.all_changes(before.trainees, ((farm_id, member), was, now) => {
+      match (was, now) {
+        (none, _) => farms.get(farm_id)?.instructor == tx.user_id
+        (_, none) => member == tx.user_id or before.farms.get(farm_id)?.instructor == tx.user_id
+        else => member == tx.user_id
+      }
+    })
+
+    tx.guard_rule("only an instructor enrolls, and only a trainee plays", rightly_enrolled)
+
+    no_class_left =
+      farms.all_changes(before.farms, (id, _, _) => farms.has(id) or trainees.count_under(id) == 0)
+    tx.guard_rule("a class goes with its farm", no_class_left)
+
+    few_trainees = trainees.all_changes(
+      before.trainees,
+      ((farm_id, _), _, _) => trainees.count_under(farm_id) <= max_trainees_per_farm,
+    )
+    tx.guard_rule("a farm has at most 100 trainees", few_trainees, message: "The class is full.")
 
     few_farms = farms.count_by(it => it.instructor, tx.user_id) <= max_farms_per_instructor
     tx.guard_rule(

@@ -17,10 +17,19 @@ fn State.add_farm(edit self, id: Str, instructor: Str) {
 
 fn State.edit_farm(edit self, make_edit: fn(edit Farm)) { expect @farms.update("f", make_edit) }
 
-// Ida teaches on the farm "f", where it's day 2.
+fn State.enroll(edit self, farm_id: Str, name: Str) {
+  @trainees.insert((farm_id, name), Trainee { name })
+}
+
+fn State.edit_ann(edit self, make_edit: fn(edit Trainee)) {
+  expect @trainees.update(("f", "ann"), make_edit)
+}
+
+// Ida teaches Ann on the farm "f", where it's day 2.
 fn sample_state() -> State {
   var state = State {}
   state.add_farm("f", "ida")
+  state.enroll("f", "ann")
   state
 }
 
@@ -48,7 +57,30 @@ test "a farm keeps its setup, and its days end in order" {
 test "a seeding comes and goes with its farm" {
   expect not is_allowed("ida", state => state.seedings.put(each("f", "g"), seeding("f", day: 2)))
   expect not is_allowed("ida", state => state.seedings.remove("f"))
-  expect not is_allowed("ida", state => state.farms.remove("f"))
+  expect not is_allowed("ida", state => {
+    state.farms.remove("f")
+    state.trainees.remove(("f", "ann"))
+  })
+}
+
+test "only an instructor enrolls, and only a trainee plays" {
+  expect is_allowed("ida", state => state.enroll("f", "bo"))
+  expect not is_allowed(each("ann", "bo"), state => state.enroll("f", "bo"))
+  expect is_allowed(each("ann", "ida"), state => state.trainees.remove(("f", "ann")))
+  expect not is_allowed("bo", state => state.trainees.remove(("f", "ann")))
+  expect not is_allowed(each("ida", "bo"), state => state.edit_ann(ann => ann.name = "Anne"))
+}
+
+test "a class goes with its farm" {
+  expect not is_allowed("ida", state => {
+    state.farms.remove("f")
+    state.seedings.remove("f")
+  })
+}
+
+test "a farm has at most 100 trainees" {
+  expect is_allowed("ida", state => for i in 1..100 { state.enroll("f", "{i}") })
+  expect not is_allowed("ida", state => for i in 1..101 { state.enroll("f", "{i}") })
 }
 
 test "an instructor has at most 50 farms" {
@@ -56,9 +88,11 @@ test "an instructor has at most 50 farms" {
   expect not is_allowed("ida", state => for i in 1..51 { state.add_farm("{i}", "ida") })
 }
 
-test "a removed member's farms are deleted, and nobody else's are" {
+test "a removed member's farms and seasons are deleted, and nobody else's are" {
   var state = sample_state(), tx = saved_state.fake_tx("ida", Moment.epoch())
   state.add_farm("g", "bo")
+  for name in ["ann", "ida"] { state.enroll("g", name) }
   state.remove_member(edit tx, "ida")
+  expect state.trainees.all().keys() == [("g", "ann")]
   expect state.farms.all().keys() == ["g"] and state.seedings.all().keys() == ["g"]
 }
