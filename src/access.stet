@@ -1,7 +1,8 @@
 // Who may see and do what. Handlers reach a farm only through these functions.
 import error
 import server/private_rows
-import ./season { Outbreaks }
+import ./camera { Reading }
+import ./season { Day, Outbreaks }
 import ./state { Farm, State, Trainee }
 
 // Someone who belongs on a farm.
@@ -53,6 +54,11 @@ pub fn seat(state: State, viewer: Viewer, who: Str) -> Seat {
   Seat { farm_id: viewer.farm_id, farm: viewer.farm, trainee_id, trainee }
 }
 
+// Returns the seat that a member plays from.
+pub fn own_seat(state: State, member_id: Str, farm_id: Str) -> Seat {
+  seat(state, viewer(state, member_id, farm_id), "me")
+}
+
 pub fn class(state: State, instructor: Viewer) -> List<Seat> {
   state.trainees.all()
     .under(instructor.farm_id)
@@ -71,6 +77,14 @@ pub fn outbreaks(state: State, viewer: Viewer) -> Outbreaks {
   }
 
   hidden_outbreaks(state, viewer.farm_id)
+}
+
+// Returns what the trainee's saved flight saw on that day. It takes no path, so no route can get
+// readings for a flight that wasn't flown.
+pub fn readings(state: State, seat: Seat, day: Day) -> List<Reading> {
+  (setup, logbook) = (seat.farm.setup, seat.trainee.logbook)
+  field = season.field_on(day, setup, hidden_outbreaks(state, seat.farm_id))
+  camera.readings(field, logbook.shots_on(day, setup.launch))
 }
 
 fn hidden_outbreaks(state: State, farm_id: Str) -> Outbreaks {

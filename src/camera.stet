@@ -4,14 +4,19 @@
 // three pixels by three, which take in the tile beneath the drone and the eight around it.
 import json { Json }
 import ./field { Field, Level, Trouble }
-import ./flight { Height, Leg }
+import ./flight { FlightPath, Height, Leg }
 import ./grid { Grid, Square }
 
 // A place where the camera takes a picture.
 pub data Shot { square: Square, height: Height }
 
+// The camera runs for the whole flight, including the way home.
+pub fn shots_of(launch: Square, path: FlightPath) -> List<Shot> {
+  flight.round_trip(launch, path).flat_map(shots_along)
+}
+
 // Returns a shot at each end of the leg, and at the nearest square in each column or row between.
-pub fn shots_along(leg: Leg) -> List<Shot> {
+fn shots_along(leg: Leg) -> List<Shot> {
   steps = max(max((leg.to.x - leg.from.x).abs(), (leg.to.y - leg.from.y).abs()), 1)
   List.filled_by(steps + 1, step => {
     x = part_way(leg.from.x, leg.to.x, step, steps)

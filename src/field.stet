@@ -102,10 +102,14 @@ pub fn Field.grown(self) -> Field {
   })
 }
 
-// Returns a digit for each square's level, with a dot for a healthy one.
+// A map for each kind of trouble, as lines from north to south.
+pub data Maps is Json { dry: List<Text>, weeds: List<Text> }
+
+// Returns the level's digit, or a dot for a healthy square.
+pub fn symbol(level: Level) -> u8 {
+  if level == 0 { '.' } else { '0' + u8(level) }
+}
+
 pub fn Field.map(self, trouble: Trouble) -> List<Text> {
-  @grid.draw(square => {
-    level = @level(square.x, square.y, trouble)
-    if level == 0 { '.' } else { '0' + u8(level) }
-  })
+  @grid.draw(square => symbol(@level(square.x, square.y, trouble)))
 }

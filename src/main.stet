@@ -13,16 +13,18 @@ import server/saved_state
 import ./access
 import ./accounts
 import ./farms
+import ./flights
 import ./state { database }
 import ./trainees
 
 // These are the only ways to learn what's in a field.
-claim never uses private_rows.read_as except [access.outbreaks]
+claim never uses private_rows.read_as except [access.outbreaks, access.readings]
 
 fn add_routes(edit router: http.Router<Text>) {
   accounts.add_routes(edit router)
   farms.add_routes(edit router)
   trainees.add_routes(edit router)
+  flights.add_routes(edit router)
   router.health("/healthz", () => true)
 }
 

@@ -1,8 +1,10 @@
 // These tests run the real server on a simulated network, disk and clock.
 import json
+import tasks
 import server/access_test { Customer }
 import server/request_search
-import server/scenarios { Reply, TestClient, anonymous, as_user, day, wait }
+import server/scenarios { kill, start, Reply, TestClient, anonymous, as_user, day, wait }
+import server/two_worlds
 
 with scenarios
 
@@ -139,6 +141,103 @@ test "a trainee can leave or be removed, but not by a classmate" {
   })
 }
 
+fn plan(x: Int, y: Int, height: Str) -> Text {
+  waypoint = json.object().put("x", x).put("y", y).put("height", height).finish()
+  "\{\"path\":[{waypoint}]}"
+}
+
+fn fly(trainee: TestClient, farm: Str, on_day: Int, x: Int, y: Int, height: Str) -> Reply {
+  trainee.post("{farm}/days/{on_day}/flight", plan(x, y, height))
+}
+
+test "a flight reports its battery use and what it saw, and the trouble grows overnight" {
+  with_class((ida, ann, farm) => {
+    first = fly(ann, farm, 1, x: 9, y: 1, "low")
+    expect first.status() == 201 and first.int_at("squares_seen") == 33
+    expect first.int_at("joules_used") == 3_400 and first.int_at("joules_left") == 1_600
+    expect first.text_at("maps.weeds.1") == "..........3?????????????"
+    expect first.json_at("readings.21") == `{"x":10,"y":1,"side":1,"dry":0,"weeds":3}`
+
+    end_days(ida, farm, [1])
+    expect fly(ann, farm, 2, x: 9, y: 1, "low").text_at("maps.weeds.1")
+      == ".........14?????????????"
+    expect ann.get("{farm}/trainees/me/flights/1").body == first.body
+    expect ann.get("{farm}/trainees/me/flights/3").status() == 404
+  })
+}
+
+test "a refused flight shows nothing, and doesn't use up the day" {
+  with_class((ida, ann, farm) => {
+    // This path lands with exactly the reserve on a calm day.
+    expect ann.post("{farm}/days/1/quote", plan(19, 1, "high")).body
+      == `{"joules_used":4000,"joules_left":1000,"squares_seen":192,"refusal":null}`
+    expect ann.post("{farm}/days/2/quote", plan(19, 1, "high")).text_at("refusal") == "low_battery"
+    expect ann.post("{farm}/days/4/quote", plan(19, 1, "high")).status() == 404
+
+    expect is_refusal(fly(ann, farm, 1, x: 20, y: 1, "high"), 422, "low_battery")
+    expect is_refusal(fly(ann, farm, 1, x: 1, y: 16, "high"), 400, "off_field")
+    expect is_refusal(fly(ann, farm, 2, x: 1, y: 1, "high"), 409, "not_today")
+    expect ann.post("{farm}/days/1/flight", `{"path":[]}`).status() == 400
+    expect ann.get("{farm}/trainees/me/flights/1").status() == 404
+    expect fly(ann, farm, 1, x: 19, y: 1, "high").int_at("joules_left") == 1_000
+
+    end_days(ida, farm, [1])
+    expect is_refusal(fly(ann, farm, 2, x: 19, y: 1, "high"), 422, "low_battery")
+  })
+}
+
+test "of several flights sent at once, only one is flown" {
+  with_class((_, ann, farm) => {
+    replies = simulate(only: [], () => tasks.map_index(3, x => fly(ann, farm, 1, x, y: 5, "low")))
+    expect replies.count(reply => is_refusal(reply, 409, "already_flown")) == 2
+    saved = ann.get("{farm}/trainees/me/flights/1").body
+    expect replies.count(reply => reply.status() == 201 and reply.body == saved) == 1
+  })
+}
+
+test "a flight that races the end of the day is either flown that day or refused" {
+  with_class((ida, ann, farm) => {
+    replies = simulate(only: [], () => tasks.map_index(2, i => {
+      if i == 0 { fly(ann, farm, 1, x: 9, y: 1, "low") } else { ida.post("{farm}/days/1/end", "") }
+    }))
+
+    was_flown = ann.get("{farm}/trainees/me/flights/1").status() == 200
+    expect replies[0].status() == if was_flown { 201 } else { 409 }
+    expect fly(ann, farm, 2, x: 9, y: 1, "low").status() == 201
+  })
+}
+
+test "whatever fails, a trainee never gets readings from two flights in one day" {
+  with_class((_, ann, farm) => {
+    var replies = simulate(() => tasks.map_index(2, x => fly(ann, farm, 1, x, y: 5, "low")))
+    replies.push(fly(ann, farm, 1, x: 2, y: 5, "low"))
+    kill()
+    start([])
+    saved = ann.get("{farm}/trainees/me/flights/1")
+    expect saved.status() == 200
+    for reply in replies {
+      if reply.end is :status(201) { expect reply.body == saved.body }
+    }
+  })
+}
+
+test "no route tells a trainee about a patch that's out of view" {
+  set_time_limit(10m)
+  two_worlds.run(with_server, worlds => {
+    (ida, ann) = (sign_up("ida"), sign_up("ann"))
+    created = worlds.secretly_either(
+      owner: ida,
+      outsiders: [ann],
+      () => ida.post("/farms", small_farm),
+      () => ida.post("/farms", small_farm.replace(`"x":20,"y":12`, `"x":22,"y":15`)),
+    )
+    farm = "/farms/" + created.text_at("id")
+    _ = enroll(ida, farm, "ann")
+    end_days(ida, farm, [1])
+    expect fly(ann, farm, 2, x: 12, y: 7, "high").status() == 201
+  })
+}
+
 test "an old session needs the password to delete the account" {
   with_server(() => {
     ann = sign_up("ann")
@@ -154,6 +253,8 @@ fn set_up_class(name: Str) -> Customer {
   farm = create_farm(instructor, small_farm.replace("Home", name))
   _ = enroll(instructor, farm, "{name}-1")
   spare_season = enroll(instructor, farm, "{name}-2")
+  expect trainee.post("{farm}/days/1/quote", plan(9, 1, "low")).status() == 200
+  expect fly(trainee, farm, 1, x: 9, y: 1, "low").status() == 201
   end_days(instructor, farm, [1])
   Customer {
     people: [instructor, trainee],

@@ -1,7 +1,8 @@
 // How a season is set up, and how it unfolds from day to day.
 import json { Json }
-import ./field { Patch }
-import ./flight { Battery, Wind }
+import ./camera { Shot }
+import ./field { Field, Patch }
+import ./flight { Battery, Conditions, FlightPath, Wind }
 import ./grid { Grid, Square }
 
 pub const max_days = 30
@@ -32,6 +33,37 @@ pub data Setup is Json {
 
 pub fn Setup.wind(self, day: Day) -> Wind { @winds[(day - 1) % @winds.size] }
 
+pub fn Setup.conditions(self, day: Day) -> Conditions {
+  Conditions { grid: @grid, launch: @launch, battery: @battery, wind: @wind(day) }
+}
+
 // A patch, and the morning on which it breaks out.
 pub data Outbreak is Json { day: Day = 1, patch: Patch }
 pub type Outbreaks = List<Outbreak> where 1 <= it.size <= 50
+
+// All that one trainee has done in a season.
+pub data Logbook { flights: Map<Day, FlightPath> = Map() }
+
+// Returns no shots for a day without a flight.
+pub fn Logbook.shots_on(self, day: Day, launch: Square) -> List<Shot> {
+  path = @flights.get(day) else return []
+  camera.shots_of(launch, path)
+}
+
+// Returns how many different squares the season's flights have seen.
+pub fn Logbook.coverage(self, setup: Setup) -> Int {
+  camera.coverage(setup.grid, @flights.keys().flat_map(day => @shots_on(day, setup.launch)))
+}
+
+// Returns the field as a flight on that day finds it.
+pub fn field_on(day: Day, setup: Setup, outbreaks: Outbreaks) -> Field {
+  var field = Field.healthy(setup.grid)
+  for each_day in 1..=day {
+    field = field.grown()
+    for outbreak in outbreaks {
+      if outbreak.day == each_day { field = field.seeded(outbreak.patch) }
+    }
+  }
+
+  field
+}

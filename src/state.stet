@@ -3,7 +3,7 @@ import error
 import server/private_rows { Private }
 import server/saved_state { Tx }
 import server/store
-import ./season { Day, Outbreaks, Setup }
+import ./season { Day, Logbook, Outbreaks, Setup }
 
 const max_farms_per_instructor = 50
 const max_trainees_per_farm = 100
@@ -35,7 +35,7 @@ pub FarmIndexes is store.Indexes<Text, Farm> {
 
 pub data Seeding { outbreaks: Outbreaks }
 
-pub data Trainee { name: Text }
+pub data Trainee { name: Text, logbook: Logbook = Logbook {} }
 
 pub data TraineeIndexes { member: store.Index<Text> }
 
@@ -67,6 +67,19 @@ pub fn State.remove_farm(edit self, id: Str) {
 pub fn State.remove_member(edit self, edit tx: Tx, _member_id: Str) {
   for id in @farms.all_with_key(it => it.instructor, tx.user_id).keys() { @remove_farm(id) }
   for key in @trainees.all_with_key(it => it.member, tx.user_id).keys() { @trainees.remove(key) }
+}
+
+// Tests each logbook that a change added or edited, as it was and as it is now.
+fn all_logbook_changes(
+  before: State,
+  after: State,
+  rule: fn(Farm, Logbook, Logbook) -> Bool,
+) -> Bool {
+  after.trainees.all_changes(before.trainees, ((farm_id, _), was, now) => {
+    trainee = now else return true
+    farm = after.farms.get(farm_id) else return false
+    rule(farm, was?.logbook else Logbook {}, trainee.logbook)
+  })
 }
 
 pub State is saved_state.Stored {
@@ -108,6 +121,22 @@ pub State is saved_state.Stored {
     })
 
     tx.guard_rule("only an instructor enrolls, and only a trainee plays", rightly_enrolled)
+
+    reserve_intact = all_logbook_changes(before, after, (farm, was, now) => {
+      now.flights.all(
+        (day, path) => was.flights.get(day) == path
+          or farm.setup.conditions(day).refusal(path) is none
+      )
+    })
+
+    tx.guard_rule("every flight gets home with the reserve intact", reserve_intact)
+
+    one_flight_a_day = all_logbook_changes(before, after, (farm, was, now) => {
+      was.flights.all((day, path) => now.flights.get(day) == path)
+        and now.flights.all((day, _) => was.flights.has(day) or farm.today() == day)
+    })
+
+    tx.guard_rule("a flight is flown today, and is never changed", one_flight_a_day)
 
     no_class_left =
       farms.all_changes(before.farms, (id, _, _) => farms.has(id) or trainees.count_under(id) == 0)

@@ -1,6 +1,7 @@
 // These tests break each rule in `State.rules` on purpose. The routes never do, so nothing else
 // would notice if a rule were weakened or removed.
 import ./field { Patch }
+import ./flight { FlightPath, Waypoint }
 import ./grid { Grid, Square }
 import ./season { Outbreak }
 
@@ -25,11 +26,14 @@ fn State.edit_ann(edit self, make_edit: fn(edit Trainee)) {
   expect @trainees.update(("f", "ann"), make_edit)
 }
 
-// Ida teaches Ann on the farm "f", where it's day 2.
+fn low_to(x: Int) -> FlightPath { [Waypoint { x, y: 0, height: :low }] }
+
+// Ida teaches Ann on the farm "f", where it's day 2. Ann flew on day 1.
 fn sample_state() -> State {
   var state = State {}
   state.add_farm("f", "ida")
   state.enroll("f", "ann")
+  state.edit_ann(ann => ann.logbook.flights[1] = low_to(5))
   state
 }
 
@@ -69,6 +73,19 @@ test "only an instructor enrolls, and only a trainee plays" {
   expect is_allowed(each("ann", "ida"), state => state.trainees.remove(("f", "ann")))
   expect not is_allowed("bo", state => state.trainees.remove(("f", "ann")))
   expect not is_allowed(each("ida", "bo"), state => state.edit_ann(ann => ann.name = "Anne"))
+}
+
+test "every flight gets home with the reserve intact" {
+  expect is_allowed("ann", state => state.edit_ann(ann => ann.logbook.flights[2] = low_to(28)))
+  expect not is_allowed("ann", state => state.edit_ann(ann => ann.logbook.flights[2] = low_to(29)))
+}
+
+test "a flight is flown today, and is never changed" {
+  expect not is_allowed(
+    "ann",
+    state => state.edit_ann(ann => ann.logbook.flights[each(1, 3)] = low_to(6)),
+  )
+  expect not is_allowed("ann", state => state.edit_ann(ann => ann.logbook.flights = Map()))
 }
 
 test "a class goes with its farm" {

@@ -1,0 +1,112 @@
+// The routes that plan a flight, fly it and look back at it.
+import error
+import json { Json }
+import server/http { Created, Reply, Request, Response, SignedIn }
+import server/verbs { Verbs }
+import ./access { Seat }
+import ./camera { Reading }
+import ./chart { Chart }
+import ./field { Maps }
+import ./flight { FlightPath, Refusal, Wind }
+import ./season { Day }
+import ./state { database, State }
+
+pub fn add_routes(edit router: http.Router<Text>) {
+  router.read("POST /farms/:farm/days/:day/quote", quote)
+  router.write("POST /farms/:farm/days/:day/flight", fly)
+  router.read("GET /farms/:farm/trainees/:trainee/flights/:day", show)
+}
+
+data Plan is Json { path: FlightPath }
+
+// `joules_left` is negative for a path that would run the battery flat.
+data Quote { joules_used: Int, joules_left: Int, squares_seen: Int, refusal: Refusal? }
+Quote is Json { writes_null = true }
+
+// A quote is free, for any day of the season, since it says nothing about what's in the field.
+fn quote(caller: SignedIn<Text>, request: Request, farm: Str, day: Day, plan: Plan) -> Quote {
+  database.read(request, state => {
+    setup = access.viewer(state, caller.id, farm).farm.setup
+    if day > setup.days { fail error.not_found() }
+    conditions = setup.conditions(day)
+    joules_used = conditions.joules(plan.path)
+    Quote {
+      joules_used,
+      joules_left: setup.battery.joules - joules_used,
+      squares_seen: camera.coverage(setup.grid, camera.shots_of(setup.launch, plan.path)),
+      refusal: conditions.refusal(plan.path),
+    }
+  })
+}
+
+fn fly(caller: SignedIn<Text>, request: Request, farm: Str, day: Day, plan: Plan) -> Response {
+  database.write(request, caller, (state, tx) => {
+    seat = access.own_seat(state, tx.user_id, farm)
+    seat.farm.check_is_today(day)
+    var trainee = seat.trainee
+    if trainee.logbook.flights.has(day) {
+      fail error.conflict("You have already flown today.", code: "already_flown")
+    }
+
+    check_can_fly(seat.farm.setup.conditions(day), plan.path)
+    trainee.logbook.flights[day] = plan.path
+    state.trainees.put(seat.key(), trainee)
+    Created(report(state, access.own_seat(state, tx.user_id, farm), day)).respond()
+  })
+}
+
+fn check_can_fly(conditions: flight.Conditions, path: FlightPath) {
+  match conditions.refusal(path) else return {
+    :off_field => fail error.bad_request("A waypoint is off the field.", code: "off_field")
+    :low_battery => {
+      (needed, usable) =
+        (conditions.joules(path), conditions.battery.joules - conditions.battery.reserve)
+      fail error.new(
+        422,
+        "Flying this and coming home takes {needed} joules, and you have {usable} above the reserve.",
+        code: "low_battery",
+      )
+    }
+  }
+}
+
+fn show(
+  caller: SignedIn<Text>,
+  request: Request,
+  farm: Str,
+  trainee: Str,
+  day: Day,
+) -> FlightReport {
+  database.read(request, state => {
+    report(state, access.seat(state, access.viewer(state, caller.id, farm), trainee), day)
+  })
+}
+
+data FlightReport is Json {
+  day: Day,
+  wind: Wind,
+  path: FlightPath,
+  joules_used: Int,
+  joules_left: Int,
+  squares_seen: Int,
+  maps: Maps,
+  readings: List<Reading>,
+}
+
+fn report(state: State, seat: Seat, day: Day) -> FlightReport {
+  setup = seat.farm.setup
+  path = error.found(seat.trainee.logbook.flights.get(day))
+  joules_used = setup.conditions(day).joules(path)
+  readings = access.readings(state, seat, day)
+  chart = Chart.of(setup.grid, readings)
+  FlightReport {
+    day,
+    wind: setup.wind(day),
+    path,
+    joules_used,
+    joules_left: setup.battery.joules - joules_used,
+    squares_seen: camera.coverage(setup.grid, camera.shots_of(setup.launch, path)),
+    maps: Maps { dry: chart.map(:dry), weeds: chart.map(:weeds) },
+    readings,
+  }
+}
