@@ -83,8 +83,8 @@ pub fn outbreaks(state: State, viewer: Viewer) -> Outbreaks {
 // readings for a flight that wasn't flown.
 pub fn readings(state: State, seat: Seat, day: Day) -> List<Reading> {
   (setup, logbook) = (seat.farm.setup, seat.trainee.logbook)
-  field = season.field_on(day, setup, hidden_outbreaks(state, seat.farm_id))
-  camera.readings(field, logbook.shots_on(day, setup.launch))
+  fields = logbook.fields_through(day, setup, hidden_outbreaks(state, seat.farm_id))
+  camera.readings(fields[day - 1], logbook.shots_on(day, setup.launch))
 }
 
 fn hidden_outbreaks(state: State, farm_id: Str) -> Outbreaks {

@@ -16,6 +16,7 @@ import ./farms
 import ./flights
 import ./state { database }
 import ./trainees
+import ./treatments
 
 // These are the only ways to learn what's in a field.
 claim never uses private_rows.read_as except [access.outbreaks, access.readings]
@@ -25,6 +26,7 @@ fn add_routes(edit router: http.Router<Text>) {
   farms.add_routes(edit router)
   trainees.add_routes(edit router)
   flights.add_routes(edit router)
+  treatments.add_routes(edit router)
   router.health("/healthz", () => true)
 }
 

@@ -5,6 +5,7 @@ import server/access_test { Customer }
 import server/request_search
 import server/scenarios { kill, start, Reply, TestClient, anonymous, as_user, day, wait }
 import server/two_worlds
+import ./field { Mark }
 
 with scenarios
 
@@ -221,6 +222,34 @@ test "whatever fails, a trainee never gets readings from two flights in one day"
   })
 }
 
+fn spray(trainee: TestClient, farm: Str, on_day: Int, squares: [(Int, Int)]) -> Reply {
+  marks: List<Mark> = squares.map(((x, y)) => Mark { trouble: :weeds, x, y })
+  trainee.put("{farm}/days/{on_day}/marks", json.object().put("marks", marks).finish())
+}
+
+test "a trainee's last marks of the day are treated, in their own field only" {
+  with_class((ida, ann, farm) => {
+    bo = sign_up("bo")
+    _ = enroll(ida, farm, "bo")
+    expect spray(ann, farm, 1, [(10, 1)]).status() == 200
+    expect spray(bo, farm, 1, [(10, 1)]).status() == 200 and spray(bo, farm, 1, []).status() == 200
+    expect fly(ann, farm, 1, x: 9, y: 1, "low").text_at("maps.weeds.1").starts_with("..........3?")
+
+    end_days(ida, farm, [1])
+    expect fly(ann, farm, 2, x: 9, y: 1, "low").text_at("maps.weeds.1").starts_with("...........?")
+    expect fly(bo, farm, 2, x: 9, y: 1, "low").text_at("maps.weeds.1").starts_with(".........14?")
+  })
+}
+
+test "marks have to be today's, on the field and within the limit, and a repeat counts once" {
+  with_class((_, ann, farm) => {
+    expect spray(ann, farm, 1, [(1, 1), (2, 1), (3, 1), (1, 1)]).int_at("marks.size") == 3
+    expect is_refusal(spray(ann, farm, 1, [(1, 1), (2, 1), (3, 1), (4, 1)]), 422, "too_many_marks")
+    expect is_refusal(spray(ann, farm, 1, [(24, 1)]), 400, "off_field")
+    expect is_refusal(spray(ann, farm, 2, [(1, 1)]), 409, "not_today")
+  })
+}
+
 test "no route tells a trainee about a patch that's out of view" {
   set_time_limit(10m)
   two_worlds.run(with_server, worlds => {
@@ -229,12 +258,13 @@ test "no route tells a trainee about a patch that's out of view" {
       owner: ida,
       outsiders: [ann],
       () => ida.post("/farms", small_farm),
-      () => ida.post("/farms", small_farm.replace(`"x":20,"y":12`, `"x":22,"y":15`)),
+      () => ida.post("/farms", small_farm.replace(`"dry","x":20,"y":12`, `"weeds","x":20,"y":12`)),
     )
     farm = "/farms/" + created.text_at("id")
     _ = enroll(ida, farm, "ann")
     end_days(ida, farm, [1])
     expect fly(ann, farm, 2, x: 12, y: 7, "high").status() == 201
+    expect spray(ann, farm, 2, [(20, 12)]).status() == 200
   })
 }
 
@@ -255,6 +285,7 @@ fn set_up_class(name: Str) -> Customer {
   spare_season = enroll(instructor, farm, "{name}-2")
   expect trainee.post("{farm}/days/1/quote", plan(9, 1, "low")).status() == 200
   expect fly(trainee, farm, 1, x: 9, y: 1, "low").status() == 201
+  expect spray(trainee, farm, 1, [(10, 1)]).status() == 200
   end_days(instructor, farm, [1])
   Customer {
     people: [instructor, trainee],

@@ -1,7 +1,7 @@
 // How a season is set up, and how it unfolds from day to day.
 import json { Json }
 import ./camera { Shot }
-import ./field { Field, Patch }
+import ./field { Field, Mark, Patch }
 import ./flight { Battery, Conditions, FlightPath, Wind }
 import ./grid { Grid, Square }
 
@@ -42,7 +42,7 @@ pub data Outbreak is Json { day: Day = 1, patch: Patch }
 pub type Outbreaks = List<Outbreak> where 1 <= it.size <= 50
 
 // All that one trainee has done in a season.
-pub data Logbook { flights: Map<Day, FlightPath> = Map() }
+pub data Logbook { flights: Map<Day, FlightPath> = Map(), marks: Map<Day, Set<Mark>> = Map() }
 
 // Returns no shots for a day without a flight.
 pub fn Logbook.shots_on(self, day: Day, launch: Square) -> List<Shot> {
@@ -55,15 +55,20 @@ pub fn Logbook.coverage(self, setup: Setup) -> Int {
   camera.coverage(setup.grid, @flights.keys().flat_map(day => @shots_on(day, setup.launch)))
 }
 
-// Returns the field as a flight on that day finds it.
-pub fn field_on(day: Day, setup: Setup, outbreaks: Outbreaks) -> Field {
-  var field = Field.healthy(setup.grid)
-  for each_day in 1..=day {
-    field = field.grown()
+pub fn Logbook.marks_on(self, day: Day) -> Set<Mark> { @marks.get(day) else Set() }
+
+// Returns this trainee's field on each day from the first to `last`, as a flight would find it.
+// Patches break out in the morning, marks are treated in the evening, and trouble grows at night.
+pub fn Logbook.fields_through(self, last: Day, setup: Setup, outbreaks: Outbreaks) -> List<Field> {
+  var fields = List<Field>(), field = Field.healthy(setup.grid)
+  for day in 1..=last {
     for outbreak in outbreaks {
-      if outbreak.day == each_day { field = field.seeded(outbreak.patch) }
+      if outbreak.day == day { field = field.seeded(outbreak.patch) }
     }
+
+    fields.push(field)
+    field = field.treated(@marks_on(day)).grown()
   }
 
-  field
+  fields
 }

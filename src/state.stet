@@ -138,6 +138,15 @@ pub State is saved_state.Stored {
 
     tx.guard_rule("a flight is flown today, and is never changed", one_flight_a_day)
 
+    marked_today = all_logbook_changes(before, after, (farm, was, now) => {
+      was.marks.all((day, _) => now.marks.has(day)) and now.marks.all((day, marks) => {
+        was.marks.get(day) == marks
+          or (farm.today() == day and marks.size <= farm.setup.treatments_per_day)
+      })
+    })
+
+    tx.guard_rule("only today's marks change, and they're within the limit", marked_today)
+
     no_class_left =
       farms.all_changes(before.farms, (id, _, _) => farms.has(id) or trainees.count_under(id) == 0)
     tx.guard_rule("a class goes with its farm", no_class_left)

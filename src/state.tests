@@ -1,6 +1,6 @@
 // These tests break each rule in `State.rules` on purpose. The routes never do, so nothing else
 // would notice if a rule were weakened or removed.
-import ./field { Patch }
+import ./field { Mark, Patch }
 import ./flight { FlightPath, Waypoint }
 import ./grid { Grid, Square }
 import ./season { Outbreak }
@@ -28,12 +28,17 @@ fn State.edit_ann(edit self, make_edit: fn(edit Trainee)) {
 
 fn low_to(x: Int) -> FlightPath { [Waypoint { x, y: 0, height: :low }] }
 
-// Ida teaches Ann on the farm "f", where it's day 2. Ann flew on day 1.
+fn marks(count: Size) -> Set<Mark> {
+  Set.of(List.filled_by(count, x => Mark { trouble: :dry, x, y: 0 }))
+}
+
+// Ida teaches Ann on the farm "f", where it's day 2. Ann flew and marked on day 1.
 fn sample_state() -> State {
   var state = State {}
   state.add_farm("f", "ida")
   state.enroll("f", "ann")
   state.edit_ann(ann => ann.logbook.flights[1] = low_to(5))
+  state.edit_ann(ann => ann.logbook.marks[1] = marks(1))
   state
 }
 
@@ -86,6 +91,16 @@ test "a flight is flown today, and is never changed" {
     state => state.edit_ann(ann => ann.logbook.flights[each(1, 3)] = low_to(6)),
   )
   expect not is_allowed("ann", state => state.edit_ann(ann => ann.logbook.flights = Map()))
+}
+
+test "only today's marks change, and they're within the limit" {
+  expect is_allowed("ann", state => state.edit_ann(ann => ann.logbook.marks[2] = marks(16)))
+  expect not is_allowed("ann", state => state.edit_ann(ann => ann.logbook.marks[2] = marks(17)))
+  expect not is_allowed(
+    "ann",
+    state => state.edit_ann(ann => ann.logbook.marks[each(1, 3)] = marks(2)),
+  )
+  expect not is_allowed("ann", state => state.edit_ann(ann => ann.logbook.marks = Map()))
 }
 
 test "a class goes with its farm" {

@@ -1,0 +1,43 @@
+// The route that marks squares for treatment.
+import error
+import json { Json }
+import server/http { Request, Response, SignedIn }
+import server/verbs { Verbs }
+import ./access
+import ./field { Mark }
+import ./grid { Square }
+import ./season { Day }
+import ./state { database }
+
+pub fn add_routes(edit router: http.Router<Text>) {
+  router.write("PUT /farms/:farm/days/:day/marks", set_marks)
+}
+
+data Marks is Json { marks: List<Mark> }
+
+// Replaces today's marks. The reply mustn't say whether they hit anything, or marking would be a
+// way to scout with no battery.
+fn set_marks(
+  caller: SignedIn<Text>,
+  request: Request,
+  farm: Str,
+  day: Day,
+  wanted: Marks,
+) -> Response {
+  marks = Set.of(wanted.marks)
+  database.write(request, caller, (state, tx) => {
+    seat = access.own_seat(state, tx.user_id, farm)
+    seat.farm.check_is_today(day)
+    (grid, limit) = (seat.farm.setup.grid, seat.farm.setup.treatments_per_day)
+    is_on_field = marks.all(mark => grid.has(Square { x: mark.x, y: mark.y }))
+    error.check(is_on_field, "A mark is off the field.", code: "off_field")
+    if marks.size > limit {
+      fail error.new(422, "This farm has {limit} treatments a day.", code: "too_many_marks")
+    }
+
+    var trainee = seat.trainee
+    trainee.logbook.marks[day] = marks
+    state.trainees.put(seat.key(), trainee)
+    http.json_of(200, Marks { marks: marks.keys() })
+  })
+}
