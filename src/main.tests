@@ -250,6 +250,29 @@ test "marks have to be today's, on the field and within the limit, and a repeat 
   })
 }
 
+test "a season's coverage counts a square once, however many flights saw it" {
+  with_class((ida, ann, farm) => {
+    expect fly(ann, farm, 1, x: 9, y: 1, "low").int_at("squares_seen") == 33
+    end_days(ida, farm, [1, 2])
+    expect fly(ann, farm, 3, x: 1, y: 1, "high").int_at("squares_seen") == 64
+    expect ann.get("{farm}/trainees/me").int_at("trainee.squares_seen") == 64 + 9
+    expect ida.get("{farm}/trainees").json_at("trainees.0.days_flown") == "[1,3]"
+  })
+}
+
+test "a season is shown to its trainee and the instructor, and not to a classmate" {
+  with_class((ida, ann, farm) => {
+    bo = sign_up("bo")
+    season = enroll(ida, farm, "bo")
+    expect fly(bo, farm, 1, x: 9, y: 1, "low").status() == 201
+    expect spray(bo, farm, 1, [(10, 1)]).status() == 200
+    expect bo.get(season).int_at("treatments.0.marks.0.x") == 10
+    for path in [season, "{season}/flights/1"] {
+      expect [bo, ida, ann].map(client => client.get(path).status()) == [200, 200, 404]
+    }
+  })
+}
+
 test "no route tells a trainee about a patch that's out of view" {
   set_time_limit(10m)
   two_worlds.run(with_server, worlds => {

@@ -3,21 +3,33 @@ import error
 import json { Json }
 import server/http { Created, Reply, Request, Response, SignedIn }
 import server/verbs { Verbs }
-import ./access
+import ./access { Seat }
+import ./field { Mark }
+import ./season { Day }
 import ./state { database, Trainee }
 
 pub fn add_routes(edit router: http.Router<Text>) {
   router.write("POST /farms/:farm/trainees", enroll)
   router.read("GET /farms/:farm/trainees", list)
+  router.read("GET /farms/:farm/trainees/:trainee", show)
   router.write("DELETE /farms/:farm/trainees/:trainee", remove)
 }
 
+// `squares_seen` is the coverage of all the season's flights together.
+data Progress is Json { id: Text, name: Text, days_flown: List<Day>, squares_seen: Int }
+
+fn progress(seat: Seat) -> Progress {
+  Trainee { name, logbook } = seat.trainee
+  squares_seen = logbook.coverage(seat.farm.setup)
+  Progress { id: seat.trainee_id, name, days_flown: logbook.flights.keys(), squares_seen }
+}
+
 data NewTrainee is Json { name: Text }
-data RosterLine is Json { id: Text, name: Text }
 
 fn enroll(caller: SignedIn<Text>, request: Request, farm: Str, new: NewTrainee) -> Response {
   database.write(request, caller, (state, tx) => {
-    if access.instructor(state, tx.user_id, farm).farm.is_over() {
+    instructor = access.instructor(state, tx.user_id, farm)
+    if instructor.farm.is_over() {
       fail error.conflict("The season is over.", code: "season_over")
     }
 
@@ -28,18 +40,29 @@ fn enroll(caller: SignedIn<Text>, request: Request, farm: Str, new: NewTrainee) 
     }
 
     state.trainees.insert((farm, member.id), Trainee { name: member.name })
-    Created(RosterLine { id: member.id, name: member.name }).respond()
+    Created(progress(access.seat(state, instructor, member.id))).respond()
   })
 }
 
-data Roster is Json { trainees: List<RosterLine> }
+data Roster is Json { trainees: List<Progress> }
 
 fn list(caller: SignedIn<Text>, request: Request, farm: Str) -> Roster {
   database.read(request, state => {
-    class = access.class(state, access.instructor(state, caller.id, farm))
     Roster {
-      trainees: class.map(seat => RosterLine { id: seat.trainee_id, name: seat.trainee.name }),
+      trainees: access.class(state, access.instructor(state, caller.id, farm)).map(progress),
     }
+  })
+}
+
+data DayMarks is Json { day: Day, marks: List<Mark> }
+data LogbookReply is Json { trainee: Progress, treatments: List<DayMarks> }
+
+fn show(caller: SignedIn<Text>, request: Request, farm: Str, trainee: Str) -> LogbookReply {
+  database.read(request, state => {
+    seat = access.seat(state, access.viewer(state, caller.id, farm), trainee)
+    treatments =
+      seat.trainee.logbook.marks.map((day, marks) => DayMarks { day, marks: marks.keys() })
+    LogbookReply { trainee: progress(seat), treatments }
   })
 }
 
