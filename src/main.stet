@@ -14,6 +14,7 @@ import ./access
 import ./accounts
 import ./farms
 import ./flights
+import ./results
 import ./state { database }
 import ./trainees
 import ./treatments
@@ -27,6 +28,7 @@ fn add_routes(edit router: http.Router<Text>) {
   trainees.add_routes(edit router)
   flights.add_routes(edit router)
   treatments.add_routes(edit router)
+  results.add_routes(edit router)
   router.health("/healthz", () => true)
 }
 

@@ -273,6 +273,28 @@ test "a season is shown to its trainee and the instructor, and not to a classmat
   })
 }
 
+test "the harvest comes when the season is over, and rewards an early treatment" {
+  with_class((ida, ann, farm) => {
+    bo = sign_up("bo")
+    bo_season = enroll(ida, farm, "bo")
+    expect spray(bo, farm, 1, [(10, 1)]).status() == 200
+    end_days(ida, farm, [1, 2])
+    expect is_refusal(bo.get("{bo_season}/harvest"), 409, "still_growing")
+    expect is_refusal(ida.get("{farm}/standings"), 409, "still_growing")
+    end_days(ida, farm, [3])
+    expect is_refusal(spray(ann, farm, 3, [(10, 1)]), 409, "season_over")
+
+    // Left alone, the weeds take 3 + 8 + 13 points, and the dry ground takes 2 + 3.
+    expect bo.get("{bo_season}/harvest").json_at("harvest")
+      == `{"score":38390,"crop":38395,"treatments":1,"untended_crop":38371,"full_crop":38400}`
+    standings = ida.get("{farm}/standings")
+    expect standings.text_at("trainees.0.name") == "bo"
+      and standings.int_at("trainees.1.score") == 38_371
+    expect ann.get("{bo_season}/harvest").status() == 404
+      and ann.get("{farm}/standings").status() == 403
+  })
+}
+
 test "no route tells a trainee about a patch that's out of view" {
   set_time_limit(10m)
   two_worlds.run(with_server, worlds => {
@@ -310,6 +332,12 @@ fn set_up_class(name: Str) -> Customer {
   expect fly(trainee, farm, 1, x: 9, y: 1, "low").status() == 201
   expect spray(trainee, farm, 1, [(10, 1)]).status() == 200
   end_days(instructor, farm, [1])
+
+  finished = create_farm(instructor, small_farm.replace("Home", "{name} last year"))
+  finished_season = enroll(instructor, finished, "{name}-1")
+  end_days(instructor, finished, [1, 2, 3])
+  expect trainee.get("{finished_season}/harvest").status() == 200
+  expect instructor.get("{finished}/standings").status() == 200
   Customer {
     people: [instructor, trainee],
     leavers: [(spare, instructor.new_request("DELETE", spare_season, ""))],
