@@ -287,6 +287,9 @@ test "the harvest comes when the season is over, and rewards an early treatment"
     // Left alone, the weeds take 3 + 8 + 13 points, and the dry ground takes 2 + 3.
     expect bo.get("{bo_season}/harvest").json_at("harvest")
       == `{"score":38390,"crop":38395,"treatments":1,"untended_crop":38371,"full_crop":38400}`
+    expect bo.get("{bo_season}/harvest").text_at("replay.0.outcomes.weeds.1")
+      == "..........T............."
+    expect ann.get("{farm}/trainees/me/harvest").int_at("replay.2.tally.unseen") == 6
     standings = ida.get("{farm}/standings")
     expect standings.text_at("trainees.0.name") == "bo"
       and standings.int_at("trainees.1.score") == 38_371

@@ -5,6 +5,7 @@ import server/http { Request, SignedIn }
 import server/verbs { Verbs }
 import ./access { Viewer }
 import ./harvest { Harvest }
+import ./replay { ReplayDay }
 import ./season { Outbreaks }
 import ./state { database, State }
 
@@ -21,14 +22,17 @@ fn outbreaks_at_harvest(state: State, viewer: Viewer) -> Outbreaks {
   access.outbreaks(state, viewer)
 }
 
-data HarvestReply is Json { harvest: Harvest }
+data HarvestReply is Json { harvest: Harvest, replay: List<ReplayDay> }
 
 fn show_harvest(caller: SignedIn<Text>, request: Request, farm: Str, trainee: Str) -> HarvestReply {
   database.read(request, state => {
     viewer = access.viewer(state, caller.id, farm)
     logbook = access.seat(state, viewer, trainee).trainee.logbook
     outbreaks = outbreaks_at_harvest(state, viewer)
-    HarvestReply { harvest: Harvest.of(logbook, viewer.farm.setup, outbreaks) }
+    HarvestReply {
+      harvest: Harvest.of(logbook, viewer.farm.setup, outbreaks),
+      replay: replay.frames(logbook, viewer.farm.setup, outbreaks).map(frame => frame.summary()),
+    }
   })
 }
 

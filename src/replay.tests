@@ -1,0 +1,32 @@
+import ./field { Patch }
+import ./grid { Grid }
+import ./season { Outbreak }
+
+fn weeds_at(x: Int, level: Level) -> Outbreak {
+  Outbreak { patch: Patch { trouble: :weeds, x, y: 0, radius: 0, level } }
+}
+
+// On the first day, the drone rises high over the launch point and sees the eight western columns.
+fn sample_days() -> List<ReplayDay> {
+  setup = Setup { grid: Grid { width: 12, height: 4 }, launch: Square { x: 0, y: 0 }, days: 2 }
+  var logbook = Logbook {}
+  logbook.flights[1] = [Waypoint { x: 0, y: 0, height: :high }]
+  logbook.marks[1] =
+    Set.of([Mark { trouble: :weeds, x: 0, y: 0 }, Mark { trouble: :weeds, x: 1, y: 0 }])
+  outbreaks: Outbreaks = [weeds_at(0, 2), weeds_at(2, 8), weeds_at(5, 1), weeds_at(10, 1)]
+  frames(logbook, setup, outbreaks).map(frame => frame.summary())
+}
+
+test "the replay says why each square was missed" {
+  first = sample_days()[0]
+  expect first.levels.weeds[0] == "2.8..1....1."
+  expect first.outcomes.weeds[0] == "TwS..F....U."
+  expect first.outcomes.dry[0] == "............"
+  expect first.tally == Tally { treated: 1, wasted: 1, spotted: 1, too_faint: 1, unseen: 1 }
+}
+
+test "on a day without a flight, all the trouble is unseen" {
+  second = sample_days()[1]
+  expect second.path.is_empty() and second.outcomes.weeds[0] == ".UUU.U....U."
+  expect second.tally == Tally { treated: 0, wasted: 0, spotted: 0, too_faint: 0, unseen: 6 }
+}
