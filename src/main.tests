@@ -298,6 +298,25 @@ test "the harvest comes when the season is over, and rewards an early treatment"
   })
 }
 
+test "the harvest is drawn beside each day, but not before the season is over" {
+  with_class((ida, ann, farm) => {
+    expect fly(ann, farm, 1, x: 9, y: 1, "low").status() == 201
+    expect spray(ann, farm, 1, [(10, 1), (11, 1)]).status() == 200
+    expect is_refusal(ann.get("{farm}/trainees/me/harvest.svg"), 409, "still_growing")
+    end_days(ida, farm, [1, 2, 3])
+    drawing = ann.get("{farm}/trainees/me/harvest.svg")
+    expect drawing.header("content-type").starts_with("image/svg+xml")
+    for words in [
+      "ann: 38,385 points",
+      "Day 1: 1 treated, 1 wasted",
+      "M1.5 1.5L9.5 1.5",
+      "Left: 1 unseen",
+    ] {
+      expect drawing.body.contains(words)
+    }
+  })
+}
+
 test "no route tells a trainee about a patch that's out of view" {
   set_time_limit(10m)
   two_worlds.run(with_server, worlds => {

@@ -1,16 +1,18 @@
 // The routes that show how a season turned out, once it's over.
 import error
 import json { Json }
-import server/http { Request, SignedIn }
+import server/http { Request, Response, SignedIn }
 import server/verbs { Verbs }
 import ./access { Viewer }
 import ./harvest { Harvest }
+import ./picture
 import ./replay { ReplayDay }
 import ./season { Outbreaks }
-import ./state { database, State }
+import ./state { database, State, Trainee }
 
 pub fn add_routes(edit router: http.Router<Text>) {
   router.read("GET /farms/:farm/trainees/:trainee/harvest", show_harvest)
+  router.read("GET /farms/:farm/trainees/:trainee/harvest.svg", draw_harvest)
   router.read("GET /farms/:farm/standings", show_standings)
 }
 
@@ -34,6 +36,23 @@ fn show_harvest(caller: SignedIn<Text>, request: Request, farm: Str, trainee: St
       replay: replay.frames(logbook, viewer.farm.setup, outbreaks).map(frame => frame.summary()),
     }
   })
+}
+
+fn draw_harvest(caller: SignedIn<Text>, request: Request, farm: Str, trainee: Str) -> Response {
+  svg = database.read(request, state => {
+    viewer = access.viewer(state, caller.id, farm)
+    Trainee { name, logbook } = access.seat(state, viewer, trainee).trainee
+    (setup, outbreaks) = (viewer.farm.setup, outbreaks_at_harvest(state, viewer))
+    picture.draw(
+      name,
+      setup,
+      Harvest.of(logbook, setup, outbreaks),
+      harvest.crop_rows(logbook, setup, outbreaks),
+      replay.frames(logbook, setup, outbreaks),
+    )
+  })
+
+  http.bytes(200, "image/svg+xml", svg.into_bytes())
 }
 
 data Standing is Json { id: Text, name: Text, score: Int }
