@@ -359,6 +359,7 @@ fn set_up_class(name: Str) -> Customer {
   finished_season = enroll(instructor, finished, "{name}-1")
   end_days(instructor, finished, [1, 2, 3])
   expect trainee.get("{finished_season}/harvest").status() == 200
+  expect trainee.get("{finished_season}/harvest.svg").status() == 200
   expect instructor.get("{finished}/standings").status() == 200
   Customer {
     people: [instructor, trainee],
