@@ -10,6 +10,14 @@ pub check Viewer { pub readonly id: Text, pub readonly farm_id: Text, pub readon
 
 // A stranger gets 404, as if the farm didn't exist.
 pub fn viewer(state: State, member_id: Str, farm_id: Str) -> Viewer {
+  claim if succeeds {
+    result.id == member_id and result.farm_id == farm_id and state.farms.row(farm_id) == result.farm
+  }
+
+  claim if succeeds {
+    result.farm.instructor == member_id or state.trainees.row((farm_id, member_id)) is not none
+  }
+
   farm = error.found(state.farms.get(farm_id))
   if farm.instructor != member_id and not state.trainees.has((farm_id, member_id)) {
     fail error.not_found()

@@ -91,7 +91,8 @@ pub State is saved_state.Stored {
 
     by_instructor = farms.all_old_rows(before.farms, farm => farm.instructor == tx.user_id)
       and farms.all_new_values(before.farms, farm => farm.instructor, id => id == tx.user_id)
-    tx.guard_rule("only its instructor can change a farm", by_instructor)
+    kept_by_instructor = tx.keeps_rule("only its instructor can change a farm", by_instructor)
+    proved require kept_by_instructor
 
     // Readings and harvests are worked out from the setup and the seeding, so changing either would
     // rewrite the past.
@@ -100,7 +101,9 @@ pub State is saved_state.Stored {
       now.setup == was.setup and was.days_ended <= now.days_ended <= was.days_ended + 1
     })
 
-    tx.guard_rule("a farm keeps its setup, and its days end in order", only_days_pass)
+    kept_only_days_pass =
+      tx.keeps_rule("a farm keeps its setup, and its days end in order", only_days_pass)
+    proved require kept_only_days_pass
 
     seeded_once = seedings.all_changes(
       before.seedings,
@@ -110,7 +113,8 @@ pub State is saved_state.Stored {
         farms.has(id) == before.farms.has(id) or farms.has(id) == seedings.has(id)
       })
 
-    tx.guard_rule("a seeding comes and goes with its farm", seeded_once)
+    kept_seeded_once = tx.keeps_rule("a seeding comes and goes with its farm", seeded_once)
+    proved require kept_seeded_once
 
     rightly_enrolled = trainees.all_changes(before.trainees, ((farm_id, member), was, now) => {
       match (was, now) {
@@ -120,7 +124,9 @@ pub State is saved_state.Stored {
       }
     })
 
-    tx.guard_rule("only an instructor enrolls, and only a trainee plays", rightly_enrolled)
+    kept_rightly_enrolled =
+      tx.keeps_rule("only an instructor enrolls, and only a trainee plays", rightly_enrolled)
+    proved require kept_rightly_enrolled
 
     reserve_intact = all_logbook_changes(before, after, (farm, was, now) => {
       now.flights.all(
@@ -129,14 +135,18 @@ pub State is saved_state.Stored {
       )
     })
 
-    tx.guard_rule("every flight gets home with the reserve intact", reserve_intact)
+    kept_reserve_intact =
+      tx.keeps_rule("every flight gets home with the reserve intact", reserve_intact)
+    proved require kept_reserve_intact
 
     one_flight_a_day = all_logbook_changes(before, after, (farm, was, now) => {
       was.flights.all((day, path) => now.flights.get(day) == path)
         and now.flights.all((day, _) => was.flights.has(day) or farm.today() == day)
     })
 
-    tx.guard_rule("a flight is flown today, and is never changed", one_flight_a_day)
+    kept_one_flight_a_day =
+      tx.keeps_rule("a flight is flown today, and is never changed", one_flight_a_day)
+    proved require kept_one_flight_a_day
 
     marked_today = all_logbook_changes(before, after, (farm, was, now) => {
       was.marks.all((day, _) => now.marks.has(day)) and now.marks.all((day, marks) => {
@@ -145,11 +155,14 @@ pub State is saved_state.Stored {
       })
     })
 
-    tx.guard_rule("only today's marks change, and they're within the limit", marked_today)
+    kept_marked_today =
+      tx.keeps_rule("only today's marks change, and they're within the limit", marked_today)
+    proved require kept_marked_today
 
     no_class_left =
       farms.all_changes(before.farms, (id, _, _) => farms.has(id) or trainees.count_under(id) == 0)
-    tx.guard_rule("a class goes with its farm", no_class_left)
+    kept_no_class_left = tx.keeps_rule("a class goes with its farm", no_class_left)
+    proved require kept_no_class_left
 
     few_trainees = trainees.all_changes(
       before.trainees,
