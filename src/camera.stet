@@ -59,13 +59,7 @@ pub fn View.of(shots: [Shot]) -> View {
   }
 
   var view = View { tiles: Set() }
-  for done, shot in shots {
-    invariant every tile: Tile {
-      view.tiles.has(tile) == any earlier in shots[..done] { earlier.takes_in(tile) }
-    }
-
-    view.add(shot)
-  }
+  for shot in shots { view.add(shot) }
 
   view
 }
@@ -161,10 +155,6 @@ pub proof fn readings_ignore_the_unseen(a: Field, b: Field, shots: [Shot]) {
 
   tiles = tiles_seen(a.grid, shots)
   prove every tile in tiles { read_tile(a, tile) == read_tile(b, tile) } by {
-    prove every square in tile.squares(a.grid) {
-      any shot in shots { shot.sees(square) }
-    }
-
     same_levels_same_average(a, b, tile.squares(a.grid), :dry)
     same_levels_same_average(a, b, tile.squares(a.grid), :weeds)
   }

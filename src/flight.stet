@@ -86,8 +86,6 @@ fn least_solution(a: Int, b: Int, c: Int) -> Int {
 
   // Completing the square turns both claims into facts about the root.
   proof completed_square(a, b, c, solution)
-  proof completed_square(a, b, c, solution - 1)
-  proof squares_keep_order(root, b)
   proof squares_keep_order(root, a * solution + b)
   proof squares_keep_order(a * (solution - 1) + b, root - 1)
   solution
@@ -109,8 +107,6 @@ proof fn squares_keep_order(a: Int, b: Int) {
 proof fn completed_square(a: Int, b: Int, c: Int, n: Int) {
   require a > 0
   claim (a * n * n + 2 * b * n >= c) == ((a * n + b) * (a * n + b) >= b * b + a * c)
-
-  prove (a * n + b) * (a * n + b) - (b * b + a * c) == a * (a * n * n + 2 * b * n - c)
 }
 
 // Sinking is free.
