@@ -1,3 +1,138 @@
 # Scout the Field
 
-A season-long game for crop drone trainees, as an HTTP service. SPEC.md has the brief.
+A season-long game for crop drone trainees, as an HTTP service. An instructor seeds a farm with dry
+patches and weeds. Each day a trainee flies one path on a limited battery, studies the readings, and
+marks squares for treatment, while the trouble keeps growing. At the end they see their harvest
+beside a replay of what they missed.
+
+## Run it
+
+    stet build
+    tmp/main
+
+It listens on 127.0.0.1:8080 and keeps its data in data/. Set HOST, PORT or DATA to change those.
+
+Here is a season of two days. Ida is the instructor, and Ann is her trainee.
+
+```sh
+url=http://127.0.0.1:8080
+field() { sed -E "s/.*\"$1\":\"([^\"]*)\".*/\1/"; }
+join() { curl -s $url/join --json "{\"name\": \"$1\", \"password\": \"a long password\"}" | field token; }
+ida="Authorization: Bearer $(join ida)"
+ann="Authorization: Bearer $(join ann)"
+
+farm=$url/farms/$(curl -s $url/farms -H "$ida" --json '{
+  "name": "North field",
+  "setup": {"grid": {"width": 16, "height": 8}, "launch": {"x": 0, "y": 0}, "days": 2},
+  "outbreaks": [
+    {"patch": {"trouble": "weeds", "x": 10, "y": 2, "radius": 1, "level": 4}},
+    {"day": 2, "patch": {"trouble": "dry", "x": 3, "y": 6, "radius": 0, "level": 2}}]}' | field id)
+curl -s $farm/trainees -H "$ida" --json '{"name": "ann"}'
+
+# A high pass finds roughly where the weeds are.
+curl -s $farm/days/1/flight -H "$ann" --json '{"path": [{"x": 12, "y": 3, "height": "high"}]}'
+curl -s $farm/days/1/end -H "$ida" -X POST
+
+# A low one finds the very squares.
+curl -s $farm/days/2/flight -H "$ann" --json '{"path": [{"x": 11, "y": 2, "height": "low"}]}'
+curl -s $farm/days/2/marks -H "$ann" -X PUT --json '{"marks": [{"trouble": "weeds", "x": 10, "y": 2}]}'
+curl -s $farm/days/2/end -H "$ida" -X POST
+
+curl -s $farm/trainees/me/harvest -H "$ann"
+curl -s $farm/trainees/me/harvest.svg -H "$ann" > tmp/harvest.svg
+```
+
+## The game
+
+**The field** has squares of 10 m, with x counted from the west and y from the north, both from 0.
+Each square has a level from 0 to 9 for dry ground, and another for weeds. Each trainee has their
+own copy of the field.
+
+**A day** goes in this order, and lasts until the instructor ends it.
+1. That day's patches break out.
+2. Each trainee may fly once, and may change their marks as often as they like.
+3. Each mark clears its kind of trouble from its square, and costs 5 points whether or not it hits.
+4. Each square loses a point of crop for each level that's left on it. It starts with 100.
+5. Trouble grows by a level. Weeds that were at 3 or more, and dry ground at 4 or more, spread to the
+   four squares beside them.
+
+The score is the crop that's left, less the cost of the treatments.
+
+**A flight** starts at the launch point. For each waypoint, the drone goes to that height and then
+flies straight there. It comes home at the last height, with the camera still on. It uses 100 joules
+a second on each leg and 20 for each meter climbed, and is refused if it would land with less than
+the reserve.
+
+| Height | Meters | Airspeed | Share of the wind | One reading | In view at once |
+|-|-|-|-|-|-|
+| `low` | 10 | 5 m/s | 20% | 1 square | 3 × 3 squares |
+| `medium` | 25 | 8 m/s | 50% | 2 × 2 squares | 6 × 6 squares |
+| `high` | 50 | 12 m/s | 100% | 4 × 4 squares | 12 × 12 squares |
+
+**A reading** is a tile's average level, to the nearest whole one, so a small young patch doesn't
+show from high up. Tiles are fixed to the field, and the camera sees the one beneath it and the eight
+around that. In a map, a digit is a level, `.` is 0 and `?` is out of view.
+
+**The replay** has each day's true levels, and what became of each square: `T` treated, `w` a wasted
+treatment, `S` spotted but left, `F` in view but too faint to show, or `U` unseen that day.
+
+## Routes
+
+`POST /join` and `POST /login` take a name and a password, and return the bearer token that the rest
+need. `POST /logout` and `DELETE /me` undo them. `:trainee` is a trainee's id, or `me`. An error is
+`{"error": code, "message": words}`.
+
+| Route | Who | What it does |
+|-|-|-|
+| `POST /farms` | any member | Creates a farm, with the caller as its instructor |
+| `GET /farms` | any member | Lists the farms that they teach on |
+| `GET /enrollments` | any member | Lists those that they train on. Pass `next` as `?from=` for more |
+| `GET /farms/:farm` | the class | Shows the setup, the day and its wind |
+| `DELETE /farms/:farm` | instructor | Deletes it, with every season on it |
+| `GET /farms/:farm/outbreaks` | instructor, or the class at harvest | Shows what was seeded |
+| `POST /farms/:farm/trainees` | instructor | Enrolls the member with this `name` |
+| `GET /farms/:farm/trainees` | instructor | Shows who has flown, and their coverage |
+| `POST /farms/:farm/days/:day/quote` | the class | Prices a `path` for any day, without flying it |
+| `POST /farms/:farm/days/:day/flight` | trainee | Flies today's `path`, of 1 to 100 waypoints |
+| `PUT /farms/:farm/days/:day/marks` | trainee | Replaces today's `marks` |
+| `POST /farms/:farm/days/:day/end` | instructor | Ends today |
+| `GET /farms/:farm/trainees/:trainee` | they or the instructor | Shows their marks and season coverage |
+| `DELETE /farms/:farm/trainees/:trainee` | the same | Removes them, with their season |
+| `GET /farms/:farm/trainees/:trainee/flights/:day` | the same | Shows a flight's report again |
+| `GET /farms/:farm/trainees/:trainee/harvest` | the same, at harvest | Shows the harvest and the replay. `harvest.svg` draws them |
+| `GET /farms/:farm/standings` | instructor, at harvest | Ranks the class |
+
+A farm has 1 to 50 `outbreaks`, each with a `radius` of up to 8 squares, and a `setup`:
+
+| Field | Range | Default |
+|-|-|-|
+| `grid` | `width` and `height` from 4 to 64 | |
+| `launch` | `x` and `y` on the field | |
+| `days` | 1 to 30 | 14 |
+| `winds` | One for each day, repeating. Each blows toward the `east` and `south` at -7 to 7 m/s | A breezy week |
+| `battery` | `joules` up to 100,000, and a smaller `reserve` | 15,000 and 3,000 |
+| `treatments_per_day` | 1 to 200 | 16 |
+
+## What's proved, and what isn't
+
+**Proved,** trusting the server library's store and sign-in:
+- A path on the field is accepted just when the round trip leaves the reserve. No route can save a
+  flight that doesn't, in that day's wind. Each leg is charged the fewest whole joules that get the
+  drone there. The figures in the table of heights, and the cost of climbing, are only tested.
+- Two fields that differ only outside the camera's view give the same readings. Where the pictures
+  are taken along a leg, and the readings' values, are only tested.
+- Coverage is the number of the field's squares that at least one picture saw, so passing over seen
+  ground again adds nothing.
+- No route can save a second flight for a day, change a saved one, or change the marks of a day that
+  has ended. Removing a trainee or a farm deletes whole seasons.
+- Only a farm's instructor can change it or enroll anyone, and only a trainee can play their season.
+- One night never lowers a level, and raises any trouble by one, up to 9. A treatment clears what was
+  marked and nothing else. Spreading, and the order of a day's events, are only tested.
+- The functions that look up a season give it only to its trainee or instructor, and give a trainee
+  the outbreaks only at harvest. The one other way to the outbreaks returns a flight's readings. That
+  each route passes the right caller, and that no reply leaks a patch, is only tested.
+
+**Only tested:** the harvest, the replay, the picture, requests that race, and what survives a crash
+or a failing disk. test/run.stet plays the largest season with a full class on the built server.
+
+**Checked on every write:** the limits of 50 farms for an instructor, and 100 trainees on a farm.
