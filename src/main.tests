@@ -317,6 +317,17 @@ test "the harvest is drawn beside each day, but not before the season is over" {
   })
 }
 
+test "a trainee's name can't break the picture" {
+  with_class((ida, _, farm) => {
+    name = "<b>\u{fffe}\u{ffff}"
+    login = json.object().put("name", name).put("password", "a long password").finish()
+    expect anonymous().post("/join", login).status() == 200
+    season = enroll(ida, farm, name)
+    end_days(ida, farm, [1, 2, 3])
+    expect ida.get("{season}/harvest.svg").body.contains(">&lt;b&gt;\u{fffd}\u{fffd}: ")
+  })
+}
+
 test "no route tells a trainee about a patch that's out of view" {
   set_time_limit(10m)
   two_worlds.run(with_server, worlds => {

@@ -66,12 +66,17 @@ pub fn draw(
   page: Html = """
     <svg xmlns="http://www.w3.org/2000/svg" viewBox="0 0 {width} {height}" font-family="sans-serif" font-size="12" fill="#eee">
     <rect width="{width}" height="{height}" fill="{shade.hex()}"/>
-    <text x="{margin}" y="34" font-size="22">{title}: {harvest.score.with_commas()} points, against {harvest.untended_crop.with_commas()} for doing nothing</text>
+    <text x="{margin}" y="34" font-size="22">{fit_for_xml(title)}: {harvest.score.with_commas()} points, against {harvest.untended_crop.with_commas()} for doing nothing</text>
     <text x="{margin}" y="62" font-size="14"><tspan fill="{dry_amber.hex()}">■ dry</tspan> · <tspan fill="{weed_purple.hex()}">■ weeds</tspan> · shaded ground was out of view · ○ treated · × wasted · flown <tspan fill="{track_color(:low)}">low</tspan>, <tspan fill="{track_color(:medium)}">medium</tspan> or <tspan fill="{track_color(:high)}">high</tspan></text>
     {placed}
     </svg>
     """
   page.text()
+}
+
+// A member's name may have these two characters, which XML forbids even when they're escaped.
+fn fit_for_xml(name: Str) -> Text {
+  name.replace("\u{fffe}", "\u{fffd}").replace("\u{ffff}", "\u{fffd}")
 }
 
 fn crop_panel(grid: Grid, crop_rows: [List<Int>], harvest: Harvest) -> Html {
