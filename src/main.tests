@@ -328,6 +328,25 @@ test "a trainee's name can't break the picture" {
   })
 }
 
+test "a stranger sees nothing of a farm, even after the harvest" {
+  with_class((ida, ann, farm) => {
+    expect fly(ann, farm, 1, x: 9, y: 1, "medium").status() == 201
+    end_days(ida, farm, [1, 2, 3])
+    ann_id = ann.get("{farm}/trainees/me").text_at("trainee.id")
+    season = "{farm}/trainees/{ann_id}"
+    eve = sign_up("eve")
+    expect eve.get("/enrollments").int_at("farms.size") == 0
+    for path in [
+      "{farm}/outbreaks",
+      "{season}/flights/1",
+      "{season}/harvest",
+      "{season}/harvest.svg",
+    ] {
+      expect ann.get(path).status() == 200 and eve.get(path).status() == 404
+    }
+  })
+}
+
 test "no route tells a trainee about a patch that's out of view" {
   set_time_limit(10m)
   two_worlds.run(with_server, worlds => {
