@@ -298,6 +298,72 @@ test "the harvest comes when the season is over, and rewards an early treatment"
   })
 }
 
+test "the standings go by score, and equal scores are listed by name" {
+  with_class((ida, _, farm) => {
+    // Neither the order of signing up nor its reverse is the order of the names.
+    for name in ["dee", "bo", "zed", "cy"] {
+      trainee = sign_up(name)
+      _ = enroll(ida, farm, name)
+      if name == "zed" { expect spray(trainee, farm, 1, [(10, 1)]).status() == 200 }
+    }
+
+    end_days(ida, farm, [1, 2, 3])
+    standings = ida.get("{farm}/standings")
+    expect List.filled_by(5, i => standings.text_at("trainees.{i}.name"))
+      == ["zed", "ann", "bo", "cy", "dee"]
+  })
+}
+
+test "a trainee who is enrolled late, or again, finds the field as if they had done nothing" {
+  with_class((ida, ann, farm) => {
+    (bo, cy) = (sign_up("bo"), sign_up("cy"))
+    first_try = enroll(ida, farm, "bo")
+    expect spray(bo, farm, 1, [(10, 1)]).status() == 200
+    end_days(ida, farm, [1])
+    expect fly(bo, farm, 2, x: 1, y: 9, "low").status() == 201
+    expect ida.delete(first_try).status() == 204
+
+    // Ann has been there from the start, and has done nothing.
+    untended = fly(ann, farm, 2, x: 9, y: 1, "low")
+    expect untended.text_at("maps.weeds.1").starts_with(".........14?")
+    for trainee in [bo, cy] {
+      logbook = trainee.get(enroll(ida, farm, trainee.name))
+      expect logbook.json_at("treatments") == "[]" and logbook.int_at("trainee.squares_seen") == 0
+      expect fly(trainee, farm, 2, x: 9, y: 1, "low").body == untended.body
+    }
+
+    end_days(ida, farm, [2, 3])
+    harvest = ann.get("{farm}/trainees/me/harvest")
+    expect harvest.int_at("harvest.score") == harvest.int_at("harvest.untended_crop")
+    for trainee in [bo, cy] {
+      expect trainee.get("{farm}/trainees/me/harvest").body == harvest.body
+    }
+  })
+}
+
+fn farms_listed(page: Reply) -> List<Text> {
+  List.filled_by(page.int_at("farms.size"), i => "/farms/" + page.text_at("farms.{i}.id"))
+}
+
+test "enrollments come in pages of 50, which list each of the trainee's farms once" {
+  with_class((ida, ann, farm) => {
+    jo = sign_up("jo")
+    _ = enroll(ida, create_farm(ida), "jo")
+    var enrolled: List<Text> = [farm]
+    for _ in 0..50 {
+      expect ann.get("/enrollments").json_at("next") == "null"
+      another = create_farm(jo)
+      _ = enroll(jo, another, "ann")
+      enrolled.push(another)
+    }
+
+    first = ann.get("/enrollments")
+    second = ann.get("/enrollments?from=" + first.text_at("next").percent_encode())
+    expect first.int_at("farms.size") == 50 and second.json_at("next") == "null"
+    expect (farms_listed(first) + farms_listed(second)).sorted() == enrolled.sorted()
+  })
+}
+
 test "the harvest is drawn beside each day, but not before the season is over" {
   with_class((ida, ann, farm) => {
     expect fly(ann, farm, 1, x: 9, y: 1, "low").status() == 201
@@ -362,6 +428,29 @@ test "no route tells a trainee about a patch that's out of view" {
     end_days(ida, farm, [1])
     expect fly(ann, farm, 2, x: 12, y: 7, "high").status() == 201
     expect spray(ann, farm, 2, [(20, 12)]).status() == 200
+  })
+}
+
+test "logging out ends that token for good, and no other" {
+  with_class((_, ann, farm) => {
+    elsewhere = log_in("ann")
+    expect ann.post("/logout", "").status() == 204
+    expect ann.get(farm).status() == 401 and fly(ann, farm, 1, x: 9, y: 1, "low").status() == 401
+    kill()
+    start([])
+    expect ann.get(farm).status() == 401
+    expect fly(elsewhere, farm, 1, x: 9, y: 1, "low").status() == 201
+  })
+}
+
+test "deleting an account deletes its seasons, and the farms that it teaches on" {
+  with_class((ida, ann, farm) => {
+    taught = create_farm(ann)
+    _ = enroll(ann, taught, "ida")
+    expect ann.delete("/me").status() == 204 and ann.get(farm).status() == 401
+    wait(1m)
+    expect ida.get("{farm}/trainees").json_at("trainees") == "[]"
+    expect ida.get(taught).status() == 404 and ida.get("/enrollments").json_at("farms") == "[]"
   })
 }
 
