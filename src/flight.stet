@@ -35,6 +35,7 @@ pub data Leg { from: Square, to: Square, height: Height, start_meters: Int }
 pub fn round_trip(launch: Square, path: FlightPath) -> List<Leg> {
   claim result.size == path.size + 1
   claim result[0].from == launch and result[0].start_meters == 0 and result[path.size].to == launch
+  claim result[path.size].height == path[path.size - 1].height
   claim every i in 0..path.size {
     result[i].to == path[i].square() and result[i].height == path[i].height
   }
@@ -109,9 +110,16 @@ proof fn completed_square(a: Int, b: Int, c: Int, n: Int) {
   claim (a * n * n + 2 * b * n >= c) == ((a * n + b) * (a * n + b) >= b * b + a * c)
 }
 
-// Sinking is free.
+// A leg costs its climb, and then the fewest whole joules that reach its end. Sinking is free.
 pub fn Leg.joules(self, wind: Wind) -> Int {
-  claim result >= 0
+  spec climb = if @height.meters > @start_meters {
+    20 * (@height.meters - @start_meters)
+  } else {
+    0
+  }
+
+  claim result >= climb and is_in_range(self, wind, result - climb)
+  claim result == climb or not is_in_range(self, wind, result - climb - 1)
 
   max(@height.meters - @start_meters, 0) * joules_per_meter_climbed + @cruise_joules(wind)
 }
@@ -120,6 +128,8 @@ pub fn Leg.joules(self, wind: Wind) -> Int {
 pub data Conditions { grid: Grid, launch: Square, battery: Battery, wind: Wind }
 
 pub fn Conditions.joules(self, path: FlightPath) -> Int {
+  claim result == round_trip(@launch, path).sum(leg => leg.joules(@wind))
+
   round_trip(@launch, path).sum(leg => leg.joules(@wind))
 }
 
@@ -128,6 +138,7 @@ pub type Refusal = off_field | low_battery
 pub fn Conditions.refusal(self, path: FlightPath) -> Refusal? {
   spec is_on_field = every point in path { point.x < @grid.width and point.y < @grid.height }
   claim (result is none) == (is_on_field and @battery.joules - @joules(path) >= @battery.reserve)
+  claim (result == :off_field) == not is_on_field
 
   if not path.all(point => @grid.has(point.square())) { return :off_field }
   if @joules(path) > @battery.joules - @battery.reserve { return :low_battery }

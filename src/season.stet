@@ -31,9 +31,19 @@ pub data Setup is Json {
   treatments_per_day: TreatmentLimit = 16,
 } where grid.has(launch), "has its launch point off the field"
 
-pub fn Setup.wind(self, day: Day) -> Wind { @winds[(day - 1) % @winds.size] }
+pub fn Setup.wind(self, day: Day) -> Wind {
+  // The first wind blows on day 1, and each one comes again after all the others.
+  claim every i, wind in @winds {
+    if (day - 1) % @winds.size == i { result == wind }
+  }
+
+  @winds[(day - 1) % @winds.size]
+}
 
 pub fn Setup.conditions(self, day: Day) -> Conditions {
+  claim result.grid == @grid and result.launch == @launch and result.battery == @battery
+  claim result.wind == @wind(day)
+
   Conditions { grid: @grid, launch: @launch, battery: @battery, wind: @wind(day) }
 }
 
