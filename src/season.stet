@@ -56,12 +56,27 @@ pub data Logbook { flights: Map<Day, FlightPath> = Map(), marks: Map<Day, Set<Ma
 
 // Returns no shots for a day without a flight.
 pub fn Logbook.shots_on(self, day: Day, launch: Square) -> List<Shot> {
+  claim if @flights.get(day) is some(flown) {
+    result == camera.shots_of(launch, flown)
+  } else {
+    result.is_empty()
+  }
+
   path = @flights.get(day) else return []
   camera.shots_of(launch, path)
 }
 
 // Returns how many different squares the season's flights have seen.
 pub fn Logbook.coverage(self, setup: Setup) -> Int {
+  claim result == setup.grid.squares().count(square => {
+    any day in @flights.keys() {
+      any shot in @shots_on(day, setup.launch) { shot.sees(square) }
+    }
+  })
+
+  // The harm to rule out: more ground is covered than the field has.
+  claim 0 <= result <= setup.grid.width * setup.grid.height
+
   camera.coverage(setup.grid, @flights.keys().flat_map(day => @shots_on(day, setup.launch)))
 }
 
