@@ -28,6 +28,12 @@ fn Patch.covers(self, square: Square) -> Bool {
   (square.x - @x) * (square.x - @x) + (square.y - @y) * (square.y - @y) <= @radius * @radius
 }
 
+// The level that the patch seeds on a square, which is 0 outside its disc.
+pub spec fn Patch.level_at(self, square: Square, trouble: Trouble) -> Int {
+  (east, south) = (square.x - @x, square.y - @y)
+  if trouble == @trouble and east * east + south * south <= @radius * @radius { @level } else { 0 }
+}
+
 // Asks for one square to be watered, if its trouble is dry, or sprayed, if it's weeds.
 pub data Mark is Json { trouble: Trouble, x: Coordinate, y: Coordinate }
 
@@ -43,7 +49,12 @@ pub fn Levels.of(self, trouble: Trouble) -> Level {
 pub type Field { pub readonly grid: Grid, rows: List<List<Levels>> }
   claim @rows.size == @grid.height and every row in @rows { row.size == @grid.width }
 
-pub fn Field.healthy(grid: Grid) -> Field { field_from(grid, (_, _) => 0) }
+pub fn Field.healthy(grid: Grid) -> Field {
+  claim result.grid == grid
+  claim every x: Int, y: Int, trouble: Trouble { result.level(x, y, trouble) == 0 }
+
+  field_from(grid, (_, _) => 0)
+}
 
 fn field_from(grid: Grid, level_at: fn(Square, Trouble) -> Level) -> Field {
   rows =
@@ -56,11 +67,21 @@ pub fn Field.level(self, x: Int, y: Int, trouble: Trouble) -> Level {
   if 0 <= x < @grid.width and 0 <= y < @grid.height { @rows[y][x].of(trouble) } else { 0 }
 }
 
+pub spec fn Field.at(self, square: Square, trouble: Trouble) -> Int {
+  @level(square.x, square.y, trouble)
+}
+
 // Where patches overlap, or there's trouble already, the worst level counts.
 pub fn Field.seeded(self, patch: Patch) -> Field {
   claim result.grid == @grid
   claim every square: Square, trouble: Trouble {
     result.level(square.x, square.y, trouble) >= @level(square.x, square.y, trouble)
+  }
+
+  claim every square: Square, trouble: Trouble {
+    if @grid.has(square) {
+      result.at(square, trouble) == max(@at(square, trouble), patch.level_at(square, trouble))
+    }
   }
 
   field_from(@grid, (square, trouble) => {
@@ -89,6 +110,18 @@ pub fn Field.grown(self) -> Field {
     before = @level(square.x, square.y, trouble)
     after = result.level(square.x, square.y, trouble)
     if 0 < before < worst_level { after == before + 1 } else { before <= after <= before + 1 }
+  }
+
+  // A healthy square catches trouble just when one of the four beside it is bad enough.
+  claim every square: Square, trouble: Trouble {
+    Square { x, y } = square
+    is_exposed = @level(x - 1, y, trouble) >= trouble.spreads_at
+      or @level(x + 1, y, trouble) >= trouble.spreads_at
+      or @level(x, y - 1, trouble) >= trouble.spreads_at
+      or @level(x, y + 1, trouble) >= trouble.spreads_at
+    if @grid.has(square) and @at(square, trouble) == 0 {
+      (result.at(square, trouble) > 0) == is_exposed
+    }
   }
 
   field_from(@grid, (Square { x, y }, trouble) => {

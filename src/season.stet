@@ -1,7 +1,7 @@
 // How a season is set up, and how it unfolds from day to day.
 import json { Json }
 import ./camera { Shot }
-import ./field { Field, Mark, Patch }
+import ./field { Field, Mark, Patch, Trouble }
 import ./flight { Battery, Conditions, FlightPath, Wind }
 import ./grid { Grid, Square }
 
@@ -80,20 +80,107 @@ pub fn Logbook.coverage(self, setup: Setup) -> Int {
   camera.coverage(setup.grid, @flights.keys().flat_map(day => @shots_on(day, setup.launch)))
 }
 
-pub fn Logbook.marks_on(self, day: Day) -> Set<Mark> { @marks.get(day) else Set() }
+pub fn Logbook.marks_on(self, day: Day) -> Set<Mark> {
+  claim every mark: Mark {
+    result.has(mark) == (@marks.get(day) is some(marked) and marked.has(mark))
+  }
+
+  @marks.get(day) else Set()
+}
+
+// Returns the field once that day's patches have broken out.
+fn with_outbreaks(take field: Field, outbreaks: Outbreaks, day: Day) -> Field {
+  claim result.grid == old field.grid
+  claim every square: Square, trouble: Trouble {
+    result.at(square, trouble) >= (old field).at(square, trouble)
+  }
+
+  // Each of the day's patches shows, and nothing else is new.
+  claim every outbreak in outbreaks {
+    every square: Square, trouble: Trouble {
+      if outbreak.day == day and result.grid.has(square) {
+        result.at(square, trouble) >= outbreak.patch.level_at(square, trouble)
+      }
+    }
+  }
+
+  claim every square: Square, trouble: Trouble {
+    result.at(square, trouble) == (old field).at(square, trouble) or any outbreak in outbreaks {
+      outbreak.day == day and result.at(square, trouble) == outbreak.patch.level_at(square, trouble)
+    }
+  }
+
+  for outbreak in outbreaks {
+    if outbreak.day == day { field = field.seeded(outbreak.patch) }
+  }
+
+  field
+}
+
+// The definition of "that day's field" that the claims are about. Patches break out in the morning,
+// marks are treated in the evening, and trouble grows at night.
+pub spec fn Logbook.field_on(self, day: Day, grid: Grid, outbreaks: Outbreaks) -> Field {
+  decreases day
+
+  at_dawn = if day == 1 {
+    Field.healthy(grid)
+  } else {
+    @field_on(day - 1, grid, outbreaks).treated(@marks_on(day - 1)).grown()
+  }
+
+  with_outbreaks(at_dawn, outbreaks, day)
+}
 
 // Returns this trainee's field on each day from the first to `last`, as a flight would find it.
-// Patches break out in the morning, marks are treated in the evening, and trouble grows at night.
 pub fn Logbook.fields_through(self, last: Day, setup: Setup, outbreaks: Outbreaks) -> List<Field> {
+  claim result.size == last
+  claim every i in 0..last { result[i] == @field_on(i + 1, setup.grid, outbreaks) }
+
   var fields = List<Field>(), field = Field.healthy(setup.grid)
   for day in 1..=last {
-    for outbreak in outbreaks {
-      if outbreak.day == day { field = field.seeded(outbreak.patch) }
-    }
+    invariant fields.size == day - 1
+    invariant every i in 0..day - 1 { fields[i] == @field_on(i + 1, setup.grid, outbreaks) }
+    invariant field
+      == if day == 1 {
+        Field.healthy(setup.grid)
+      } else {
+        @field_on(day - 1, setup.grid, outbreaks).treated(@marks_on(day - 1)).grown()
+      }
 
+    field = with_outbreaks(field, outbreaks, day)
     fields.push(field)
     field = field.treated(@marks_on(day)).grown()
   }
 
   fields
+}
+
+// The harm to rule out: trouble that a trainee never treats stands still or fades away.
+pub proof fn neglected_trouble_keeps_growing(
+  logbook: Logbook,
+  grid: Grid,
+  outbreaks: Outbreaks,
+  spot: Mark,
+  first: Day,
+  last: Day,
+) {
+  require first <= last
+  require every day in first..last { not logbook.marks_on(day).has(spot) }
+
+  spec before = logbook.field_on(first, grid, outbreaks).level(spot.x, spot.y, spot.trouble)
+  spec after = logbook.field_on(last, grid, outbreaks).level(spot.x, spot.y, spot.trouble)
+  claim if before > 0 { after >= min(before + last - first, 9) }
+
+  if first < last {
+    neglected_trouble_keeps_growing(logbook, grid, outbreaks, spot, first, last - 1)
+    square = Square { x: spot.x, y: spot.y }
+    yesterday = logbook.field_on(last - 1, grid, outbreaks)
+    evening = yesterday.treated(logbook.marks_on(last - 1))
+    prove evening.at(square, spot.trouble) == yesterday.at(square, spot.trouble)
+    prove if before > 0 {
+      evening.grown().at(square, spot.trouble) >= min(evening.at(square, spot.trouble) + 1, 9)
+    }
+
+    prove after >= evening.grown().at(square, spot.trouble)
+  }
 }
