@@ -6,8 +6,9 @@ import server/verbs { Verbs }
 import ./access { Seat }
 import ./camera { Reading }
 import ./chart { Chart }
-import ./field { Maps }
+import ./field { Maps, Trouble }
 import ./flight { FlightPath, Refusal, Wind }
+import ./grid { Square }
 import ./season { Day }
 import ./state { database, State }
 
@@ -94,6 +95,9 @@ data FlightReport is Json {
 }
 
 fn report(state: State, seat: Seat, day: Day) -> FlightReport {
+  // No refusal can give the field away.
+  claim succeeds == seat.trainee.logbook.flights.has(day)
+
   setup = seat.farm.setup
   path = error.found(seat.trainee.logbook.flights.get(day))
   joules_used = setup.conditions(day).joules(path)
@@ -109,4 +113,34 @@ fn report(state: State, seat: Seat, day: Day) -> FlightReport {
     maps: Maps { dry: chart.map(:dry), weeds: chart.map(:weeds) },
     readings,
   }
+}
+
+// A whole report, with its maps and counts, depends only on the setup, the path and the levels that
+// were in view. The two states may differ in all else, such as outbreaks and classmates' seasons.
+pub proof fn a_report_ignores_the_unseen(
+  a: State,
+  seat_a: Seat,
+  b: State,
+  seat_b: Seat,
+  day: Day,
+  path: FlightPath,
+) {
+  require seat_a.farm.setup == seat_b.farm.setup
+  require seat_a.trainee.logbook.flights.get(day) == path
+  require seat_b.trainee.logbook.flights.get(day) == path
+  require every square: Square, trouble: Trouble {
+    if any shot in camera.shots_of(seat_a.farm.setup.launch, path) { shot.sees(square) } {
+      seat_a.field_on(a, day).at(square, trouble) == seat_b.field_on(b, day).at(square, trouble)
+    }
+  }
+
+  claim if report(a, seat_a, day) returns first {
+    if report(b, seat_b, day) returns second { first == second }
+  }
+
+  camera.readings_ignore_the_unseen(
+    seat_a.field_on(a, day),
+    seat_b.field_on(b, day),
+    camera.shots_of(seat_a.farm.setup.launch, path),
+  )
 }

@@ -121,6 +121,7 @@ fn with_outbreaks(take field: Field, outbreaks: Outbreaks, day: Day) -> Field {
 // marks are treated in the evening, and trouble grows at night.
 pub spec fn Logbook.field_on(self, day: Day, grid: Grid, outbreaks: Outbreaks) -> Field {
   decreases day
+  claim result.grid == grid
 
   at_dawn = if day == 1 {
     Field.healthy(grid)
