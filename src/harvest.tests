@@ -1,4 +1,5 @@
 import ./field { Level, Mark, Patch, Trouble }
+import ./model { Model }
 import ./season { Day, Outbreak }
 
 fn small_setup(days: Day) -> Setup {
@@ -48,4 +49,14 @@ test "one more treatment never lowers any square's crop" (events: List<Event>, l
   for y, row in crop_rows(logbook, small_setup(9), outbreaks) {
     for x, crop in row { expect crop >= before[y][x] }
   }
+}
+
+test "a drawn season's harvest agrees with the model, square by square" (seed: u32, days: Day) {
+  (logbook, setup, outbreaks) = model.draw_season(seed, days)
+  expected = Model(logbook, setup, outbreaks)
+  expect Harvest.of(logbook, setup, outbreaks) == expected.harvest()
+  expect crop_rows(logbook, setup, outbreaks) == List.filled_by(
+    setup.grid.height,
+    y => List.filled_by(setup.grid.width, x => expected.crop_at(x, y)),
+  )
 }

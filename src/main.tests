@@ -1,11 +1,14 @@
 // These tests run the real server on a simulated network, disk and clock.
 import json
+import random
 import tasks
 import server/access_test { Customer }
 import server/request_search
 import server/scenarios { kill, start, Reply, TestClient, anonymous, as_user, day, wait }
 import server/two_worlds
 import ./field { Mark }
+import ./model { Model }
+import ./season { Logbook, Outbreaks, Setup }
 
 with scenarios
 
@@ -295,6 +298,68 @@ test "the harvest comes when the season is over, and rewards an early treatment"
       and standings.int_at("trainees.1.score") == 38_371
     expect ann.get("{bo_season}/harvest").status() == 404
       and ann.get("{farm}/standings").status() == 403
+  })
+}
+
+fn draw_farm(edit rng: random.Rng) -> (Setup, Outbreaks) {
+  var setup = model.draw_setup(edit rng, days: 4)
+  setup.battery.joules = 100_000  // This is enough for any drawn path.
+  (setup, model.draw_outbreaks(edit rng, setup))
+}
+
+fn farm_body(setup: Setup, outbreaks: Outbreaks) -> Text {
+  json.object().put("name", "Drawn").put("setup", setup).put("outbreaks", outbreaks).finish()
+}
+
+// Sends that day's marks and flight from the logbook, and checks the flight's report.
+fn play_day(trainee: TestClient, farm: Str, on_day: Int, logbook: Logbook, expected: Model) {
+  if logbook.marks.get(on_day) is some(marks) {
+    body = json.object().put("marks", marks.keys()).finish()
+    expect trainee.put("{farm}/days/{on_day}/marks", body).status() == 200
+  }
+
+  path = logbook.flights.get(on_day) else return
+  body = json.object().put("path", path).finish()
+  quote = trainee.post("{farm}/days/{on_day}/quote", body)
+  report = trainee.post("{farm}/days/{on_day}/flight", body)
+  expect report.json_at("readings") == json.encode(expected.readings(on_day))
+  expect report.json_at("maps") == json.encode(expected.chart(on_day))
+  expect report.int_at("squares_seen") == expected.squares_seen([on_day])
+  for figure in ["joules_used", "joules_left", "squares_seen"] {
+    expect quote.int_at(figure) == report.int_at(figure)
+  }
+}
+
+test "two trainees who play a drawn season side by side each get what the model says" (seed: u32) {
+  set_time_limit(5m)
+  var rng = random.new(seed)
+  (setup, outbreaks) = draw_farm(edit rng)
+  logbooks = List.filled_by(2, _ => model.draw_logbook(edit rng, setup))
+  models = logbooks.map(logbook => Model(logbook, setup, outbreaks))
+  days = [1, 2, 3, 4]
+
+  with_server(() => {
+    (ida, class) = (sign_up("ida"), [sign_up("ann"), sign_up("bo")])
+    _ = create_farm(ida)  // Its patches must stay off the other farm.
+    farm = create_farm(ida, farm_body(setup, outbreaks))
+    seasons = class.map(trainee => enroll(ida, farm, trainee.name))
+    for on_day in days {
+      _ = tasks.map_index(2, i => play_day(class[i], farm, on_day, logbooks[i], models[i]))
+      end_days(ida, farm, [on_day])
+    }
+
+    kill()
+    start([])
+    standings = ida.get("{farm}/standings")
+    for i, expected in models {
+      expect ida.get(seasons[i]).int_at("trainee.squares_seen") == expected.squares_seen(days)
+      reply = class[i].get("{farm}/trainees/me/harvest")
+      expect reply.json_at("harvest") == json.encode(expected.harvest())
+      expect reply.json_at("replay") == json.encode(days.map(on_day => expected.replay(on_day)))
+      expect ida.get("{seasons[i]}/harvest").body == reply.body
+      place = if standings.text_at("trainees.0.name") == class[i].name { 0 } else { 1 }
+      expect standings.int_at("trainees.{place}.score") == expected.harvest().score
+    }
   })
 }
 

@@ -1,5 +1,6 @@
 import ./field { Patch }
 import ./grid { Grid }
+import ./model { Model }
 import ./season { Outbreak }
 
 fn weeds_at(x: Int, level: Level) -> Outbreak {
@@ -29,4 +30,11 @@ test "on a day without a flight, all the trouble is unseen" {
   second = sample_days()[1]
   expect second.path.is_empty() and second.outcomes.weeds[0] == ".UUU.U....U."
   expect second.tally == Tally { treated: 0, wasted: 0, spotted: 0, too_faint: 0, unseen: 6 }
+}
+
+test "a drawn season's replay agrees with the model, day by day" (seed: u32, days: Day) {
+  (logbook, setup, outbreaks) = model.draw_season(seed, days)
+  (played, expected) = (frames(logbook, setup, outbreaks), Model(logbook, setup, outbreaks))
+  expect played.size == days
+  for i, frame in played { expect frame.summary() == expected.replay(i + 1) }
 }
