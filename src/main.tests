@@ -6,9 +6,9 @@ import server/access_test { Customer }
 import server/request_search
 import server/scenarios { kill, start, Reply, TestClient, anonymous, as_user, day, wait }
 import server/two_worlds
-import ./field { Mark }
+import ./field { Mark, Patch, Trouble }
 import ./model { Model }
-import ./season { Logbook, Outbreaks, Setup }
+import ./season { Logbook, Outbreak, Outbreaks, Setup }
 
 with scenarios
 
@@ -493,6 +493,86 @@ test "no route tells a trainee about a patch that's out of view" {
     end_days(ida, farm, [1])
     expect fly(ann, farm, 2, x: 12, y: 7, "high").status() == 201
     expect spray(ann, farm, 2, [(20, 12)]).status() == 200
+  })
+}
+
+fn bad_spot(on_day: Int, trouble: Trouble, x: Int, y: Int) -> Text {
+  json.encode(Outbreak { day: on_day, patch: Patch { trouble, x, y, radius: 0, level: 9 } })
+}
+
+test "no route tells a trainee about patches just out of view, or about a classmate's day" {
+  set_time_limit(15m)
+  hidden = [
+    bad_spot(1, :dry, 11, 1),    // just east of the low flight's view
+    bad_spot(1, :weeds, 6, 3),   // just south of it
+    bad_spot(2, :dry, 7, 1),     // beneath it, a day later
+    bad_spot(2, :dry, 4, 8),     // just east of the medium flight's view
+    bad_spot(2, :weeds, 1, 12),  // just south of it
+    bad_spot(3, :weeds, 1, 1),   // on the launch point, tomorrow
+  ].join(",")
+  worse_farm = small_farm.replace(`"outbreaks":[`, `"outbreaks":[` + hidden + ",")
+  two_worlds.run(with_server, worlds => {
+    // Ida is the classmate too. Every name and id is tried in every part of each path, and a third
+    // member makes that more than a simulation can hold.
+    (ida, ann) = (sign_up("ida"), sign_up("ann"))
+    created = worlds.secretly_either(
+      owner: ida,
+      outsiders: [ann],
+      () => ida.post("/farms", small_farm),
+      () => {
+        reply = ida.post("/farms", worse_farm)
+        played = "/farms/" + reply.text_at("id")
+        _ = enroll(ida, played, "ida")
+        expect fly(ida, played, 1, x: 12, y: 7, "high").status() == 201
+        expect spray(ida, played, 1, [(10, 1), (6, 3), (1, 1)]).status() == 200
+        reply
+      },
+    )
+    farm = "/farms/" + created.text_at("id")
+    _ = enroll(ida, farm, "ann")
+    expect fly(ann, farm, 1, x: 9, y: 1, "low").status() == 201
+    expect spray(ann, farm, 1, [(6, 3)]).status() == 200
+    end_days(ida, farm, [1])
+    expect fly(ann, farm, 2, x: 1, y: 9, "medium").status() == 201
+  })
+}
+
+fn expect_same(first: Reply, second: Reply) {
+  expect first.status() == second.status() and first.body == second.body
+}
+
+test "whatever a classmate flies or marks, a trainee gets the same replies all season" (seed: u32) {
+  set_time_limit(5m)
+  var rng = random.new(seed)
+  (setup, outbreaks) = draw_farm(edit rng)
+  (anns, bos) = (model.draw_logbook(edit rng, setup), model.draw_logbook(edit rng, setup))
+  with_server(() => {
+    (ida, ann, bo) = (sign_up("ida"), sign_up("ann"), sign_up("bo"))
+
+    // The two farms are alike, but Bo only plays on the second.
+    body = farm_body(setup, outbreaks)
+    (idle, busy) = (create_farm(ida, body), create_farm(ida, body))
+    for farm in [idle, busy] {
+      for name in ["ann", "bo"] { _ = enroll(ida, farm, name) }
+    }
+
+    var paths: List<Text> = ["outbreaks", "trainees", "standings"]
+    for who in ["me", bo.get("{busy}/trainees/me").text_at("trainee.id")] {
+      for page in ["", "/harvest", "/harvest.svg"] { paths.push("trainees/{who}{page}") }
+      for on_day in 1..=setup.days { paths.push("trainees/{who}/flights/{on_day}") }
+    }
+
+    for on_day in 1..=setup.days {
+      play_day(bo, busy, on_day, bos, Model(bos, setup, outbreaks))
+      for farm in [idle, busy] {
+        play_day(ann, farm, on_day, anns, Model(anns, setup, outbreaks))
+        end_days(ida, farm, [on_day])
+      }
+
+      for path in paths {
+        expect_same(ann.get("{idle}/{path}"), ann.get("{busy}/{path}"))
+      }
+    }
   })
 }
 
