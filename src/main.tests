@@ -57,6 +57,28 @@ test "a farm has to make sense" {
   })
 }
 
+test "a setup has the defaults that README.md gives" {
+  with_server(() => {
+    body = `{"name":"Plain","setup":{"grid":{"width":4,"height":4},"launch":{"x":0,"y":0}},`
+      + `"outbreaks":[{"patch":{"trouble":"dry","x":0,"y":0,"radius":0,"level":1}}]}`
+    farm = sign_up("ida").post("/farms", body)
+    expect farm.int_at("setup.days") == 14 and farm.int_at("setup.winds.size") == 7
+    expect farm.json_at("setup.battery") == `{"joules":15000,"reserve":3000}`
+    expect farm.int_at("setup.treatments_per_day") == 16
+  })
+}
+
+test "an instructor's 51st farm is refused until they delete one" {
+  with_server(() => {
+    ida = sign_up("ida")
+    created = List.filled_by(50, _ => create_farm(ida))
+    expect ida.post("/farms", small_farm).status() == 409
+    expect farms_listed(ida.get("/farms")).sorted() == created.sorted()
+    expect sign_up("jo").post("/farms", small_farm).status() == 201
+    expect ida.delete(created[0]).status() == 204 and ida.post("/farms", small_farm).status() == 201
+  })
+}
+
 test "days end once each, in order, and the winds repeat" {
   with_server(() => {
     ida = sign_up("ida")
@@ -190,6 +212,20 @@ test "a refused flight shows nothing, and doesn't use up the day" {
   })
 }
 
+test "a flight is charged in its own day's wind, on a battery that doesn't carry over" {
+  with_class((ida, ann, farm) => {
+    end_days(ida, farm, [1])
+    expect fly(ann, farm, 2, x: 10, y: 1, "high").status() == 201
+    end_days(ida, farm, [2])
+
+    // The climb, and then 90 m at 18 m/s and 90 m at 6 m/s.
+    report = ann.get("{farm}/trainees/me/flights/2")
+    expect report.int_at("joules_used") == 1_000 + 500 + 1_500
+    expect report.int_at("joules_left") == 2_000
+      and report.json_at("wind") == `{"east":6,"south":0}`
+  })
+}
+
 test "of several flights sent at once, only one is flown" {
   with_class((_, ann, farm) => {
     replies = simulate(only: [], () => tasks.map_index(3, x => fly(ann, farm, 1, x, y: 5, "low")))
@@ -250,6 +286,31 @@ test "marks have to be today's, on the field and within the limit, and a repeat 
     expect is_refusal(spray(ann, farm, 1, [(1, 1), (2, 1), (3, 1), (4, 1)]), 422, "too_many_marks")
     expect is_refusal(spray(ann, farm, 1, [(24, 1)]), 400, "off_field")
     expect is_refusal(spray(ann, farm, 2, [(1, 1)]), 409, "not_today")
+  })
+}
+
+test "watering and spraying one square are two treatments" {
+  with_class((ida, ann, farm) => {
+    both = `{"marks":[{"trouble":"dry","x":1,"y":1},{"trouble":"weeds","x":1,"y":1}]}`
+    expect ann.put("{farm}/days/1/marks", both).body == both
+    end_days(ida, farm, [1, 2, 3])
+    expect ann.get("{farm}/trainees/me/harvest").int_at("harvest.treatments") == 2
+  })
+}
+
+test "when a flight, marks and the day's end race, just what was accepted is kept" {
+  with_class((ida, ann, farm) => {
+    replies = simulate(only: [], () => tasks.map_index(3, i => match i {
+      0 => fly(ann, farm, 1, x: 9, y: 1, "low")
+      1 => spray(ann, farm, 1, [(10, 1)])
+      else => ida.post("{farm}/days/1/end", "")
+    }))
+
+    saved = ann.get("{farm}/trainees/me")
+    expect replies[0].status()
+      == if saved.int_at("trainee.days_flown.size") == 1 { 201 } else { 409 }
+    expect replies[1].status() == if saved.int_at("treatments.size") == 1 { 200 } else { 409 }
+    expect replies[2].status() == 200 and ann.get(farm).int_at("today") == 2
   })
 }
 
@@ -621,7 +682,11 @@ fn set_up_class(name: Str) -> Customer {
 
   finished = create_farm(instructor, small_farm.replace("Home", "{name} last year"))
   finished_season = enroll(instructor, finished, "{name}-1")
-  end_days(instructor, finished, [1, 2, 3])
+  for i, height in ["medium", "high", "low"] {
+    expect fly(trainee, finished, i + 1, x: 9, y: 1, height).status() == 201
+    end_days(instructor, finished, [i + 1])
+  }
+
   expect trainee.get("{finished_season}/harvest").status() == 200
   expect trainee.get("{finished_season}/harvest.svg").status() == 200
   expect instructor.get("{finished}/standings").status() == 200
