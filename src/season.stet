@@ -185,3 +185,24 @@ pub proof fn neglected_trouble_keeps_growing(
     prove after >= evening.grown().at(square, spot.trouble)
   }
 }
+
+// The other harm: a treatment that doesn't take. Unless a patch breaks out there, the most that a
+// treated square has the next morning is a level that crept back from next door.
+pub proof fn treated_trouble_starts_over(
+  logbook: Logbook,
+  grid: Grid,
+  outbreaks: Outbreaks,
+  mark: Mark,
+  day: Day,
+) {
+  require day < max_days, logbook.marks_on(day).has(mark)
+  require every outbreak in outbreaks {
+    outbreak.day != day + 1
+      or outbreak.patch.level_at(Square { x: mark.x, y: mark.y }, mark.trouble) == 0
+  }
+
+  claim logbook.field_on(day + 1, grid, outbreaks).level(mark.x, mark.y, mark.trouble) <= 1
+
+  evening = logbook.field_on(day, grid, outbreaks).treated(logbook.marks_on(day))
+  prove evening.grown().at(Square { x: mark.x, y: mark.y }, mark.trouble) <= 1
+}
