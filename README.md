@@ -115,24 +115,49 @@ A farm has 1 to 50 `outbreaks`, each with a `radius` of up to 8 squares, and a `
 
 ## What's proved, and what isn't
 
-**Proved,** trusting the server library's store and sign-in:
-- A path on the field is accepted just when the round trip leaves the reserve. No route can save a
-  flight that doesn't, in that day's wind. Each leg is charged the fewest whole joules that get the
-  drone there. The figures in the table of heights, and the cost of climbing, are only tested.
-- Two fields that differ only outside the camera's view give the same readings. Where the pictures
-  are taken along a leg, and the readings' values, are only tested.
-- Coverage is the number of the field's squares that at least one picture saw, so passing over seen
-  ground again adds nothing.
+The proofs trust the server library's store and sign-in, and cover the calls that return. They say
+nothing about a panic, or about how long a reply takes. The figures in the table of heights, and the
+levels at which trouble spreads, are only tested.
+
+**Proved of every route:**
+- No route can save a flight that doesn't get home with the reserve, in that day's wind.
 - No route can save a second flight for a day, change a saved one, or change the marks of a day that
   has ended. Removing a trainee or a farm deletes whole seasons.
 - Only a farm's instructor can change it or enroll anyone, and only a trainee can play their season.
-- One night never lowers a level, and raises any trouble by one, up to 9. A treatment clears what was
-  marked and nothing else. Spreading, and the order of a day's events, are only tested.
-- The functions that look up a season give it only to its trainee or instructor, and give a trainee
-  the outbreaks only at harvest. The one other way to the outbreaks returns a flight's readings. That
-  each route passes the right caller, and that no reply leaks a patch, is only tested.
 
-**Only tested:** the harvest, the replay, the picture, requests that race, and what survives a crash
-or a failing disk. test/run.stet plays the largest season with a full class on the built server.
+That the routes accept a valid request, and save just what was sent, is only tested.
+
+**Proved of the functions that the routes call:**
+- **The battery.** A path on the field is accepted just when the round trip leaves the reserve. The
+  trip visits each waypoint, and comes home at the last height. Each leg is charged for its climb,
+  and then the fewest whole joules that get the drone there in that day's wind.
+- **The view.** Every picture is taken on a leg of the trip, at its height and within half a square
+  of its line, and there's one at each end of each leg. That there are no gaps between them is only
+  tested.
+- **Readings.** A flight's report comes from that day's saved flight, over that trainee's field on
+  that day. Two seasons with the same setup and path, and the same levels in view, get the same
+  report, whatever else differs. A saved flight's report is never refused for what's in the field.
+  The readings' values, and the maps made from them, are only tested.
+- **Coverage,** of a flight or a season, is the number of the field's squares that at least one
+  picture saw, so passing over seen ground again adds nothing.
+- **The field.** Patches break out, marks are treated, and trouble grows and spreads, in that order.
+  Trouble that's left alone gains at least a level a day, up to 9. A treatment clears what was marked
+  and nothing else, and the square is at level 1 at most the next morning, unless a patch breaks out
+  there.
+- **Who sees what.** Looking up a season gives the named trainee's, to them and their instructor and
+  to nobody else. A farm's outbreaks go to its instructor, and to a trainee only at harvest. The one
+  other way to the outbreaks returns a flight's readings.
+
+That each route passes these functions the right caller and day, and sends what they return, is only
+tested.
+
+**Only tested:**
+- The harvest, the replay and the standings. Whole drawn seasons are compared with a plain version of
+  the game in src/model.tests, both directly and through the routes.
+- That no other reply or refusal gives away a hidden patch, or a classmate's flights and marks. The
+  same play is run with and without the secret, and the trainee's replies are compared.
+- The picture, the lists and their pages, logging out, and deleting an account.
+- Requests that race, and what survives a crash or a failing disk. test/run.stet plays the largest
+  season with a full class on the built server.
 
 **Checked on every write:** the limits of 50 farms for an instructor, and 100 trainees on a farm.
