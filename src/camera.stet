@@ -73,6 +73,7 @@ proof fn rounding_stays_near(east: Int, south: Int, x: Int, y: Int, step: Int, s
   require -steps < 2 * (y * steps - south * step) <= steps
   claim 2 * (x * south - y * east).abs() <= max(east.abs(), south.abs())
 
+  // Whichever way the leg mainly heads, it goes exactly one square that way in each step.
   if east == steps {
     prove x == step
   } else if east == -steps {

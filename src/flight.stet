@@ -152,7 +152,5 @@ pub proof fn reserve_is_never_touched(conditions: Conditions, path: FlightPath, 
     <= conditions.battery.joules - conditions.battery.reserve
 
   legs = round_trip(conditions.launch, path)
-  prove legs == legs[..legs_flown] + legs[legs_flown..]
   prove legs[legs_flown..].sum(leg => leg.joules(conditions.wind)) >= 0
-  prove conditions.joules(path) == legs.sum(leg => leg.joules(conditions.wind))
 }

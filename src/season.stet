@@ -139,8 +139,6 @@ pub fn Logbook.fields_through(self, last: Day, setup: Setup, outbreaks: Outbreak
 
   var fields = List<Field>(), field = Field.healthy(setup.grid)
   for day in 1..=last {
-    invariant fields.size == day - 1
-    invariant every i in 0..day - 1 { fields[i] == @field_on(i + 1, setup.grid, outbreaks) }
     invariant field
       == if day == 1 {
         Field.healthy(setup.grid)
