@@ -212,6 +212,18 @@ test "a refused flight shows nothing, and doesn't use up the day" {
   })
 }
 
+test "a trainee who leaves after flying, and is enrolled again, has still flown today" {
+  with_class((ida, ann, farm) => {
+    expect fly(ann, farm, 1, x: 9, y: 1, "low").status() == 201
+    expect ann.delete("{farm}/trainees/me").status() == 204
+    _ = enroll(ida, farm, "ann")
+    expect is_refusal(fly(ann, farm, 1, x: 1, y: 9, "low"), 409, "already_flown")
+
+    end_days(ida, farm, [1])
+    expect fly(ann, farm, 2, x: 1, y: 9, "low").status() == 201
+  })
+}
+
 test "a flight is charged in its own day's wind, on a battery that doesn't carry over" {
   with_class((ida, ann, farm) => {
     end_days(ida, farm, [1])
