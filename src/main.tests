@@ -224,6 +224,68 @@ test "a trainee who leaves after flying, and is enrolled again, has still flown 
   })
 }
 
+type Move = fly | leave | be_removed | be_enrolled | end_day | crash
+
+// Flights and enrollments are listed more often, so that most days have a few of each.
+const moves: List<Move> = [
+  :fly,
+  :fly,
+  :fly,
+  :leave,
+  :be_removed,
+  :be_enrolled,
+  :be_enrolled,
+  :be_enrolled,
+  :end_day,
+  :crash,
+]
+
+test "however they come and go, a trainee gets just one flight a day on each farm" (seed: u32) {
+  set_time_limit(5m)
+  var rng = random.new(seed)
+  with_server(() => {
+    (ida, class) = (sign_up("ida"), [sign_up("ann"), sign_up("bo")])
+    farms = List.filled_by(2, _ => create_farm(ida, small_farm.replace(`"days":3`, `"days":30`)))
+    var today = [1, 1], seasons = Map<(Int, Int), Text>(), flown = Set<(Int, Int, Int)>()
+    for _ in 0..150 {
+      (f, t) = (rng.below(2), rng.below(2))
+      (farm, trainee) = (farms[f], class[t])
+      match moves[rng.below(moves.size)] {
+        :fly => {
+          status = fly(trainee, farm, today[f], x: 9, y: 1, "low").status()
+          expect status
+            == if not seasons.has((f, t)) {
+              404
+            } else if flown.has((f, t, today[f])) {
+              409
+            } else {
+              201
+            }
+
+          if status == 201 { flown.add((f, t, today[f])) }
+        }
+        :leave => if seasons.swap_remove((f, t)) is some(season) {
+          expect trainee.delete(season).status() == 204
+        }
+        :be_removed => if seasons.swap_remove((f, t)) is some(season) {
+          expect ida.delete(season).status() == 204
+        }
+        :be_enrolled => if not seasons.has((f, t)) {
+          seasons[(f, t)] = enroll(ida, farm, trainee.name)
+        }
+        :end_day => if today[f] < 30 {
+          end_days(ida, farm, [today[f]])
+          today[f] += 1
+        }
+        :crash => {
+          kill()
+          start([])
+        }
+      }
+    }
+  })
+}
+
 test "a flight is charged in its own day's wind, on a battery that doesn't carry over" {
   with_class((ida, ann, farm) => {
     end_days(ida, farm, [1])
