@@ -11,7 +11,7 @@ SPEC.md is a brief, so these were decided without the owner.
 1. My flight is refused unless it can get back to the launch point, in that day's wind, with the reserve intact. If it can, it isn't refused for its battery.
 2. My readings tell me nothing about squares outside the camera's view, and nothing else shows me the field before the harvest.
 3. However often I pass over a square, at whatever heights, it counts once toward my coverage.
-4. I get one flight a day. While I'm enrolled, nobody can take a flight back, or change a day that has ended.
+4. I get one flight a day, even if I leave and am enrolled again. While I'm enrolled, nobody can take a flight back, or change a day that has ended.
 5. Only I can play my season, only I and my instructor can see it, and only the instructor can change the farm.
 6. Trouble that I leave alone never shrinks, and trouble that I treat is cleared.
 
@@ -22,7 +22,7 @@ SPEC.md is a brief, so these were decided without the owner.
 - Where patches overlap, the worse level counts. A patch's center has to be on the field.
 - A tile that the field's edge cuts short averages only the squares that it has.
 - The camera takes no pictures while the drone climbs or sinks.
-- A trainee who is enrolled late finds the field as if they had done nothing so far. So does one who is removed and enrolled again, who may then fly again that day.
+- A trainee who is enrolled late finds the field as if they had done nothing so far. So does one who is removed and enrolled again, but if they flew that day, they wait for the next.
 - An instructor may enroll themselves. Enrolling needs no consent, but a trainee may leave.
 - Deleting an account deletes its seasons, and the farms that it teaches on.
 - A stranger gets 404 for a farm, and so does a classmate for another's season.

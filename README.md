@@ -121,8 +121,9 @@ levels at which trouble spreads, are only tested.
 
 **Proved of every route:**
 - No route can save a flight that doesn't get home with the reserve, in that day's wind.
-- No route can save a second flight for a day, change a saved one, or change the marks of a day that
-  has ended. Removing a trainee or a farm deletes whole seasons.
+- No route can save a member's second flight of the day on a farm, even if they left in between.
+- No route can change a saved flight, or the marks of a day that has ended. Removing a trainee or a
+  farm deletes whole seasons.
 - Only a farm's instructor can change it or enroll anyone, and only a trainee can play their season.
 
 That the routes accept a valid request, and save just what was sent, is only tested.

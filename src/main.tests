@@ -519,8 +519,8 @@ test "a trainee who is enrolled late, or again, finds the field as if they had d
     (bo, cy) = (sign_up("bo"), sign_up("cy"))
     first_try = enroll(ida, farm, "bo")
     expect spray(bo, farm, 1, [(10, 1)]).status() == 200
+    expect fly(bo, farm, 1, x: 1, y: 9, "low").status() == 201
     end_days(ida, farm, [1])
-    expect fly(bo, farm, 2, x: 1, y: 9, "low").status() == 201
     expect ida.delete(first_try).status() == 204
 
     // Ann has been there from the start, and has done nothing.

@@ -49,6 +49,8 @@ pub type State {
   pub seedings: store.Table<Text, Private<Seeding>> = store.Table(),
   // By farm and member.
   pub trainees: store.Table<(Text, Text), Trainee, store.InMemory, TraineeIndexes> = store.Table(),
+  // By farm and member. It's apart from their season, which is deleted if they leave.
+  pub flown_today: store.Table<(Text, Text), ()> = store.Table(),
 }
 
 pub State is store.Tables
@@ -57,10 +59,11 @@ pub const database = saved_state.Database<State>.new()
 
 pub fn State.remove_farm(edit self, id: Str) {
   // A new table won't compile until it's listed here.
-  State { farms: _, seedings: _, trainees: _ } = self
+  State { farms: _, seedings: _, trainees: _, flown_today: _ } = self
   @farms.remove(id)
   @seedings.remove(id)
   _ = @trainees.remove_range(:under(id))
+  _ = @flown_today.remove_range(:under(id))
 }
 
 // Deletes a removed member's farms and seasons. The library calls it as that member.
@@ -87,7 +90,7 @@ pub State is saved_state.Stored {
 
   fn rules(before: State, after: State, edit tx: Tx) {
     // A new table won't compile until it's listed here.
-    State { farms, seedings, trainees } = after
+    State { farms, seedings, trainees, flown_today } = after
 
     by_instructor = farms.all_old_rows(before.farms, farm => farm.instructor == tx.user_id)
       and farms.all_new_values(before.farms, farm => farm.instructor, id => id == tx.user_id)
@@ -147,6 +150,21 @@ pub State is saved_state.Stored {
     kept_one_flight_a_day =
       tx.keeps_rule("a flight is flown today, and is never changed", one_flight_a_day)
     proved require kept_one_flight_a_day
+
+    no_second_flight = trainees.all_changes(before.trainees, (key, was, now) => {
+      trainee = now else return true
+      trainee.logbook.flights.all((day, _) => {
+        was?.logbook.flights.has(day) == true
+          or (flown_today.has(key) and not before.flown_today.has(key))
+      })
+    })
+      and flown_today.all_changes(before.flown_today, ((farm_id, _), _, now) => {
+        now is not none or farms.get(farm_id)?.days_ended != before.farms.get(farm_id)?.days_ended
+      })
+
+    kept_no_second_flight =
+      tx.keeps_rule("a member who has flown can't fly again until the day ends", no_second_flight)
+    proved require kept_no_second_flight
 
     marked_today = all_logbook_changes(before, after, (farm, was, now) => {
       was.marks.all((day, _) => now.marks.has(day)) and now.marks.all((day, marks) => {

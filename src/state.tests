@@ -26,25 +26,35 @@ fn State.edit_ann(edit self, make_edit: fn(edit Trainee)) {
   expect @trainees.update(("f", "ann"), make_edit)
 }
 
+fn State.fly_ann(edit self, day: Day, path: FlightPath) {
+  @edit_ann(ann => ann.logbook.flights[day] = path)
+  @flown_today.put(("f", "ann"), ())
+}
+
 fn low_to(x: Int) -> FlightPath { [Waypoint { x, y: 0, height: :low }] }
 
 fn marks(count: Size) -> Set<Mark> {
   Set.of(List.filled_by(count, x => Mark { trouble: :dry, x, y: 0 }))
 }
 
-// Ida teaches Ann on the farm "f", where it's day 2. Ann flew and marked on day 1.
+// Ida teaches Ann on the farm "f", where it's day 2. Ann flew and marked on day 1. Cy flew today,
+// and then left.
 fn sample_state() -> State {
   var state = State {}
   state.add_farm("f", "ida")
   state.enroll("f", "ann")
   state.edit_ann(ann => ann.logbook.flights[1] = low_to(5))
   state.edit_ann(ann => ann.logbook.marks[1] = marks(1))
+  state.flown_today.insert(("f", "cy"), ())
   state
 }
 
 // Returns whether the rules let `user_id` make this edit to the sample.
 fn is_allowed(user_id: Str, make_edit: fn(edit State)) -> Bool {
-  before = sample_state()
+  is_allowed_after(sample_state(), user_id, make_edit)
+}
+
+fn is_allowed_after(before: State, user_id: Str, make_edit: fn(edit State)) -> Bool {
   var after = copy before, tx = saved_state.fake_tx(user_id, Moment.epoch())
   make_edit(edit after)
   saved_state.run_rules(before, after, edit tx)
@@ -81,16 +91,27 @@ test "only an instructor enrolls, and only a trainee plays" {
 }
 
 test "every flight gets home with the reserve intact" {
-  expect is_allowed("ann", state => state.edit_ann(ann => ann.logbook.flights[2] = low_to(28)))
-  expect not is_allowed("ann", state => state.edit_ann(ann => ann.logbook.flights[2] = low_to(29)))
+  expect is_allowed("ann", state => state.fly_ann(2, low_to(28)))
+  expect not is_allowed("ann", state => state.fly_ann(2, low_to(29)))
 }
 
 test "a flight is flown today, and is never changed" {
-  expect not is_allowed(
-    "ann",
-    state => state.edit_ann(ann => ann.logbook.flights[each(1, 3)] = low_to(6)),
-  )
+  expect not is_allowed("ann", state => state.fly_ann(each(1, 3), low_to(6)))
   expect not is_allowed("ann", state => state.edit_ann(ann => ann.logbook.flights = Map()))
+}
+
+test "a member who has flown can't fly again until the day ends" {
+  expect not is_allowed("ann", state => state.edit_ann(ann => ann.logbook.flights[2] = low_to(5)))
+
+  var returned = sample_state()
+  returned.flown_today.insert(("f", "ann"), ())
+  expect not is_allowed_after(returned, "ann", state => state.fly_ann(2, low_to(5)))
+
+  expect not is_allowed(each("ida", "cy"), state => state.flown_today.remove(("f", "cy")))
+  expect is_allowed("ida", state => {
+    state.edit_farm(farm => farm.days_ended = 2)
+    state.flown_today.remove(("f", "cy"))
+  })
 }
 
 test "only today's marks change, and they're within the limit" {
@@ -126,5 +147,6 @@ test "a removed member's farms and seasons are deleted, and nobody else's are" {
   for name in ["ann", "ida"] { state.enroll("g", name) }
   state.remove_member(edit tx, "ida")
   expect state.trainees.all().keys() == [("g", "ann")]
+  expect state.flown_today.all().keys().is_empty()
   expect state.farms.all().keys() == ["g"] and state.seedings.all().keys() == ["g"]
 }
