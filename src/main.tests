@@ -514,6 +514,21 @@ test "the standings go by score, and equal scores are listed by name" {
   })
 }
 
+test "equal scores go by the letters of a name, with or without capitals and accents" {
+  with_class((ida, _, farm) => {
+    for name in ["Zed", "Émile", "cy", "Bo"] {
+      login = json.object().put("name", name).put("password", "a long password").finish()
+      expect anonymous().post("/join", login).status() == 200
+      _ = enroll(ida, farm, name)
+    }
+
+    end_days(ida, farm, [1, 2, 3])
+    standings = ida.get("{farm}/standings")
+    expect List.filled_by(5, i => standings.text_at("trainees.{i}.name"))
+      == ["ann", "Bo", "cy", "Émile", "Zed"]
+  })
+}
+
 test "a trainee who is enrolled late, or again, finds the field as if they had done nothing" {
   with_class((ida, ann, farm) => {
     (bo, cy) = (sign_up("bo"), sign_up("cy"))
