@@ -26,4 +26,4 @@ SPEC.md is a brief, so these were decided without the owner.
 - An instructor may enroll themselves. Enrolling needs no consent, but a trainee may leave.
 - Deleting an account deletes its seasons, and the farms that it teaches on.
 - A stranger gets 404 for a farm, and so does a classmate for another's season.
-- Equal scores are listed by name.
+- Equal scores are listed by name, ignoring capitals. An accented letter comes just after its plain one.

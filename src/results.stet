@@ -1,6 +1,7 @@
 // The routes that show how a season turned out, once it's over.
 import error
 import json { Json }
+import unicode
 import server/http { Request, Response, SignedIn }
 import server/verbs { Verbs }
 import ./access { Viewer }
@@ -68,6 +69,9 @@ fn show_standings(caller: SignedIn<Text>, request: Request, farm: Str) -> Standi
       score: Harvest.of(seat.trainee.logbook, seat.farm.setup, outbreaks).score,
     })
 
-    Standings { trainees: standings.sorted_by(standing => (-standing.score, standing.name[..])) }
+    Standings { trainees: standings.sorted_by(it => (-it.score, alphabetical_key(it.name))) }
   })
 }
+
+// Splitting an accent from its letter puts Émile among the names that begin with E.
+fn alphabetical_key(name: Str) -> Text { unicode.nfd(unicode.name_key(name)) }
