@@ -90,6 +90,28 @@ test "only an instructor enrolls, and only a trainee plays" {
   expect not is_allowed(each("ida", "bo"), state => state.edit_ann(ann => ann.name = "Anne"))
 }
 
+test "an instructor can't play for someone while enrolling them" {
+  expect not is_allowed("ida", state => {
+    state.trainees.insert(("f", "bo"), Trainee {
+      name: "bo",
+      logbook: Logbook { marks: Map.of_pairs([(2, marks(1))]) },
+    })
+  })
+
+  expect not is_allowed("ida", state => {
+    state.trainees.insert(("f", "bo"), Trainee {
+      name: "bo",
+      logbook: Logbook { flights: Map.of_pairs([(2, low_to(5))]) },
+    })
+
+    state.flown_today.insert(("f", "bo"), ())
+  })
+}
+
+test "nobody can use up another's flight" {
+  expect not is_allowed(each("ida", "bo"), state => state.flown_today.insert(("f", "ann"), ()))
+}
+
 test "every flight gets home with the reserve intact" {
   expect is_allowed("ann", state => state.fly_ann(2, low_to(28)))
   expect not is_allowed("ann", state => state.fly_ann(2, low_to(29)))
