@@ -121,11 +121,15 @@ pub State is saved_state.Stored {
 
     rightly_enrolled = trainees.all_changes(before.trainees, ((farm_id, member), was, now) => {
       match (was, now) {
-        (none, _) => farms.get(farm_id)?.instructor == tx.user_id
+        (none, some(new)) => farms.get(farm_id)?.instructor == tx.user_id
+          and new.logbook == Logbook {}
         (_, none) => member == tx.user_id or before.farms.get(farm_id)?.instructor == tx.user_id
         else => member == tx.user_id
       }
     })
+      and flown_today.all_changes(before.flown_today, ((_, member), _, now) => {
+        now is none or member == tx.user_id
+      })
 
     kept_rightly_enrolled =
       tx.keeps_rule("only an instructor enrolls, and only a trainee plays", rightly_enrolled)
