@@ -133,12 +133,12 @@ That the routes accept a valid request, and save just what was sent, is only tes
   trip visits each waypoint, and comes home at the last height. Each leg is charged for its climb,
   and then the fewest whole joules that get the drone there in that day's wind.
 - **The view.** Every picture is taken on a leg of the trip, at its height and within half a square
-  of its line, and there's one at each end of each leg. That there are no gaps between them is only
-  tested.
+  of its line, and there's one at each end of each leg and at every square's step between.
 - **Readings.** A flight's report comes from that day's saved flight, over that trainee's field on
-  that day. Two seasons with the same setup and path, and the same levels in view, get the same
-  report, whatever else differs. A saved flight's report is never refused for what's in the field.
-  The readings' values, and the maps made from them, are only tested.
+  that day, and gives that flight's battery use and coverage. Two seasons with the same setup and
+  path, and the same levels in view, get the same report, whatever else differs. A saved flight's
+  report is never refused for what's in the field. That each tile in view has a reading, the
+  readings' values, and the maps made from them, are only tested.
 - **Coverage,** of a flight or a season, is the number of the field's squares that at least one
   picture saw, so passing over seen ground again adds nothing.
 - **The field.** Patches break out, marks are treated, and trouble grows and spreads, in that order.

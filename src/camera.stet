@@ -20,6 +20,9 @@ pub spec fn Shot.is_on(self, leg: Leg) -> Bool {
     and 2 * cross_product.abs() <= max(east.abs(), south.abs())
 }
 
+// A step goes to any of the eight squares around.
+spec fn steps_between(a: Square, b: Square) -> Int { max((a.x - b.x).abs(), (a.y - b.y).abs()) }
+
 // The camera runs for the whole flight, including the way home.
 pub fn shots_of(launch: Square, path: FlightPath) -> List<Shot> {
   claim every shot in result {
@@ -29,6 +32,15 @@ pub fn shots_of(launch: Square, path: FlightPath) -> List<Shot> {
   claim every leg in flight.round_trip(launch, path) {
     result.has(Shot { square: leg.from, height: leg.height })
       and result.has(Shot { square: leg.to, height: leg.height })
+  }
+
+  // There are no gaps.
+  claim every leg in flight.round_trip(launch, path) {
+    every step in 0..=steps_between(leg.from, leg.to) {
+      any shot in result {
+        shot.is_on(leg) and steps_between(leg.from, shot.square) == step
+      }
+    }
   }
 
   flight.round_trip(launch, path).flat_map(shots_along)
@@ -41,11 +53,24 @@ fn shots_along(leg: Leg) -> List<Shot> {
     and result[0].square == leg.from
     and result[result.size - 1].square == leg.to
 
+  claim result.size > steps_between(leg.from, leg.to)
+  claim every step in 0..=steps_between(leg.from, leg.to) {
+    steps_between(leg.from, result[step].square) == step
+  }
+
   steps = max(max((leg.to.x - leg.from.x).abs(), (leg.to.y - leg.from.y).abs()), 1)
   List.filled_by(steps + 1, step => {
     x = part_way(leg.from.x, leg.to.x, step, steps)
     y = part_way(leg.from.y, leg.to.y, step, steps)
     proof rounding_stays_near(
+      leg.to.x - leg.from.x,
+      leg.to.y - leg.from.y,
+      x - leg.from.x,
+      y - leg.from.y,
+      step,
+      steps,
+    )
+    proof each_step_goes_one_square(
       leg.to.x - leg.from.x,
       leg.to.y - leg.from.y,
       x - leg.from.x,
@@ -74,6 +99,28 @@ proof fn rounding_stays_near(east: Int, south: Int, x: Int, y: Int, step: Int, s
   claim 2 * (x * south - y * east).abs() <= max(east.abs(), south.abs())
 
   // Whichever way the leg mainly heads, it goes exactly one square that way in each step.
+  if east == steps {
+    prove x == step
+  } else if east == -steps {
+    prove x == -step
+  } else if south == steps {
+    prove y == step
+  } else if south == -steps {
+    prove y == -step
+  }
+}
+
+proof fn each_step_goes_one_square(east: Int, south: Int, x: Int, y: Int, step: Int, steps: Int) {
+  require steps == max(max(east.abs(), south.abs()), 1), step >= 0
+  require -steps < 2 * (x * steps - east * step) <= steps
+  require -steps < 2 * (y * steps - south * step) <= steps
+  claim if east != 0 or south != 0 { max(x.abs(), y.abs()) == step }
+
+  prove -steps * step <= east * step <= steps * step
+  prove -steps * step <= south * step <= steps * step
+  prove -step <= x <= step
+  prove -step <= y <= step
+
   if east == steps {
     prove x == step
   } else if east == -steps {

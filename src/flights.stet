@@ -101,6 +101,17 @@ fn report(state: State, seat: Seat, day: Day) -> FlightReport {
   // No refusal can give the field away.
   claim succeeds == seat.trainee.logbook.flights.has(day)
 
+  // It's about that day's saved flight, in that day's wind, over that day's field.
+  claim if succeeds {
+    (rules, flown) = (seat.farm.setup, result.path)
+    shots = camera.shots_of(rules.launch, flown)
+    seat.trainee.logbook.flights.get(day) == flown
+      and result.joules_used == rules.conditions(day).joules(flown)
+      and result.joules_used + result.joules_left == rules.battery.joules
+      and result.squares_seen == camera.coverage(rules.grid, shots)
+      and result.readings == camera.readings(seat.field_on(state, day), shots)
+  }
+
   setup = seat.farm.setup
   path = error.found(seat.trainee.logbook.flights.get(day))
   joules_used = setup.conditions(day).joules(path)

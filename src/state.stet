@@ -17,6 +17,11 @@ pub data Farm { instructor: Text, name: FarmName, setup: Setup, days_ended: Size
 pub fn Farm.is_over(self) -> Bool { @days_ended == @setup.days }
 
 pub fn Farm.today(self) -> Day? {
+  // The rules rely on this: today is the first day that hasn't ended.
+  claim every day: Day {
+    (result == day) == (day - 1 == @days_ended and day <= @setup.days)
+  }
+
   if @is_over() { none } else { @days_ended + 1 }
 }
 
