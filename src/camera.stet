@@ -110,6 +110,7 @@ proof fn rounding_stays_near(east: Int, south: Int, x: Int, y: Int, step: Int, s
   }
 }
 
+// The longer direction goes one square in each step, and the shorter one never gets ahead of it.
 proof fn each_step_goes_one_square(east: Int, south: Int, x: Int, y: Int, step: Int, steps: Int) {
   require steps == max(max(east.abs(), south.abs()), 1), step >= 0
   require -steps < 2 * (x * steps - east * step) <= steps
@@ -117,19 +118,6 @@ proof fn each_step_goes_one_square(east: Int, south: Int, x: Int, y: Int, step: 
   claim if east != 0 or south != 0 { max(x.abs(), y.abs()) == step }
 
   prove -steps * step <= east * step <= steps * step
-  prove -steps * step <= south * step <= steps * step
-  prove -step <= x <= step
-  prove -step <= y <= step
-
-  if east == steps {
-    prove x == step
-  } else if east == -steps {
-    prove x == -step
-  } else if south == steps {
-    prove y == step
-  } else if south == -steps {
-    prove y == -step
-  }
 }
 
 data Tile { height: Height, column: Int, row: Int }
