@@ -1,14 +1,7 @@
 # Notes
 
 ## Open questions
-SPEC.md is a brief, so these were decided without the owner.
-- **What is a day?** A turn that the whole class shares, and that the instructor ends. No clock runs. If each trainee went at their own pace, the first to finish could show the others the replay.
-- **Who is an instructor?** Whoever creates a farm, on that farm. Anyone may sign up.
-- **How does a trainee join?** The instructor enrolls them by name. With a join code, a trainee could scout from a second account on a second battery.
-- **Should classmates be kept from pooling readings?** They aren't. Everyone's field starts from the same outbreaks, so that scores can be compared.
-- **Should sign-up stay open to anyone?** It is, and no member's requests are rationed. So one account that keeps asking for a full class's standings can make another instructor's take 20 seconds or fail, and strangers can bury a trainee's real farm under enrollments. A trainee who deletes their account, signs up again and is enrolled again also gets a fresh flight. A limit for each member would be dodged by signing up again, so the alternative is accounts by invitation.
-- **Should leaving erase a score?** It does, even after the harvest, so a trainee can take a poor one out of the standings. The alternative is that only the instructor removes a finished season.
-- **Does the time that a reply takes have to keep the field secret?** It doesn't. Each patch that has broken out adds about 12 µs to a report on the largest field, so a trainee near the server who asks for one many times can estimate how many there are. The alternative is to store each report, at tens of KB a flight.
+None.
 
 ## Rules that must always hold
 1. My flight is refused unless it can get back to the launch point, in that day's wind, with the reserve intact. If it can, it isn't refused for its battery.
@@ -17,8 +10,17 @@ SPEC.md is a brief, so these were decided without the owner.
 4. I get one flight a day, even if I leave and am enrolled again. While I'm enrolled, nobody can take a flight back, or change a day that has ended.
 5. Only I can play my season, only I and my instructor can see it, and only the instructor can change the farm.
 6. Trouble that I leave alone never shrinks, and trouble that I treat is cleared.
+7. A trial that takes off is a flight that I'd have been allowed that day, and gives just what really flying its path would have.
+8. Spotted, too faint and unseen add up to all the trouble in my field that day, for my flight and for each of its three trials.
+9. No debrief shows before the harvest, or to a classmate.
 
 ## Other rules
+- A day is a turn that the whole class shares, and that the instructor ends. No clock runs.
+- Anyone may sign up and create a farm, and is the instructor on that farm. No member's requests are rationed, and a new account is a new member, with a flight of its own.
+- The instructor enrolls each trainee by name. There's no join code.
+- Classmates may pool their readings. Everyone's field starts from the same outbreaks.
+- Leaving erases a score, even after the harvest, and takes that trainee's flights out of the class's debrief.
+- The time that a reply takes needn't keep the field secret.
 - A refused flight doesn't use up the day. Battery and treatments that go unused don't carry over.
 - A trainee may mark any square, seen or not, with or without a flight. The reply doesn't say whether a mark hit, and a repeated mark counts once.
 - Watering and spraying the same square are two treatments. Neither protects it from later trouble.
@@ -30,3 +32,10 @@ SPEC.md is a brief, so these were decided without the owner.
 - Deleting an account deletes its seasons, and the farms that it teaches on. A farm keeps the id of a member who flew today until the day ends.
 - A stranger gets 404 for a farm, and so does a classmate for another's season.
 - Equal scores are listed by name, ignoring capitals. An accented letter comes just after its plain one.
+- A trial that would be refused turns back early. It keeps the most waypoints, from the first, that would be accepted. It then adds one more, if any would be accepted: the farthest square along the next leg, past its start, of those where the camera takes a picture.
+- A trial that's left with no waypoints stays on the ground. Its `path` is empty, it uses and sees nothing, and all the trouble is unseen.
+- A debrief counts each square once for each kind of trouble, by that flight's finest reading of it, whatever was marked.
+- The best trial has the most spotted, then the fewest false alarms, then the fewest joules, then the lowest height. There's none if no trial spots anything.
+- `saved_percent` is rounded down, so -6.2 is -7. It's null if the untended crop is full.
+- An outbreak isn't spotted or treated on a day before it breaks out, or by a false alarm or a wasted mark.
+- The class's debrief lists every day of the season, even one on which nobody flew.
