@@ -47,7 +47,7 @@ pub fn shots_of(launch: Square, path: FlightPath) -> List<Shot> {
 }
 
 // Returns a shot at each end of the leg, and at the nearest square in each column or row between.
-fn shots_along(leg: Leg) -> List<Shot> {
+pub fn shots_along(leg: Leg) -> List<Shot> {
   claim every shot in result { shot.is_on(leg) }
   claim result.size >= 2
     and result[0].square == leg.from
