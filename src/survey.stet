@@ -1,0 +1,65 @@
+// What one flight, real or on trial, finds of the trouble that's really in a field.
+import json { Json }
+import ./camera { Shot }
+import ./chart { Chart }
+import ./field { Field, Level, Trouble }
+import ./flight { Conditions, FlightPath, Waypoint }
+import ./grid { Square }
+
+// What a flight made of one kind of trouble on one square. Unlike the replay, it ignores marks.
+pub type Finding = spotted | too_faint | unseen | false_alarm | nothing
+
+table finding_of(level: Level, reading: Level?) -> Finding {
+  0 | none or some(0) => :nothing
+  0 | _               => :false_alarm
+  _ | none            => :unseen
+  _ | some(0)         => :too_faint
+  _ | _               => :spotted
+}
+
+pub fn finding_at(field: Field, chart: Chart, square: Square, trouble: Trouble) -> Finding {
+  finding_of(field.level(square.x, square.y, trouble), chart.level(square, trouble))
+}
+
+// `path` is empty for a trial that stayed on the ground.
+pub data Summary is Json {
+  path: List<Waypoint>,
+  joules_used: Int,
+  squares_seen: Int,
+  spotted: Int,
+  too_faint: Int,
+  unseen: Int,
+  false_alarms: Int,
+}
+
+pub data Survey { chart: Chart, summary: Summary }
+
+// Flies `path` over the field, or stays on the ground if there's none.
+pub fn Survey.of(conditions: Conditions, field: Field, path: FlightPath?) -> Survey {
+  shots: List<Shot> = path.map(flown => camera.shots_of(conditions.launch, flown)) else []
+  chart = Chart.of(field.grid, camera.readings(field, shots))
+  var spotted = 0, too_faint = 0, unseen = 0, false_alarms = 0
+  for square in field.grid.squares() {
+    for trouble in Trouble.all {
+      match finding_at(field, chart, square, trouble) {
+        :spotted => spotted += 1
+        :too_faint => too_faint += 1
+        :unseen => unseen += 1
+        :false_alarm => false_alarms += 1
+        :nothing => {}
+      }
+    }
+  }
+
+  summary = Summary {
+    path: if path is some(flown) { flown } else { [] },
+    joules_used: path.map(flown => conditions.joules(flown)) else 0,
+    squares_seen: camera.coverage(field.grid, shots),
+    spotted,
+    too_faint,
+    unseen,
+    false_alarms,
+  }
+
+  Survey { chart, summary }
+}
