@@ -29,6 +29,13 @@ pub fn Harvest.of(logbook: Logbook, setup: Setup, outbreaks: Outbreaks) -> Harve
   }
 }
 
+// How much of the loss that doing nothing brings was won back, after paying for the treatments.
+// It's none if there was nothing to save.
+pub fn Harvest.saved_percent(self) -> Int? {
+  at_stake = @full_crop - @untended_crop
+  if at_stake == 0 { none } else { (100 * (@score - @untended_crop)).floor_div(at_stake) }
+}
+
 fn total_crop(logbook: Logbook, setup: Setup, outbreaks: Outbreaks) -> Int {
   crop_rows(logbook, setup, outbreaks).sum(row => row.sum())
 }

@@ -1,4 +1,5 @@
 // These tests run the real server on a simulated network, disk and clock.
+import arrays
 import json
 import random
 import tasks
@@ -609,6 +610,123 @@ test "a trainee's name can't break the picture" {
   })
 }
 
+const debriefed_farm = `{"name":"Heights",`
+  + `"setup":{"grid":{"width":16,"height":8},"launch":{"x":0,"y":0},"days":3,`
+  + `"winds":[{"east":0,"south":0}],"battery":{"joules":5000,"reserve":1000}},`
+  + `"outbreaks":[{"patch":{"trouble":"weeds","x":13,"y":2,"radius":1,"level":4}},`
+  + `{"day":2,"patch":{"trouble":"dry","x":3,"y":1,"radius":0,"level":1}}]}`
+
+fn water(trainee: TestClient, farm: Str, on_day: Int, x: Int, y: Int) -> Reply {
+  marks: List<Mark> = [Mark { trouble: :dry, x, y }]
+  trainee.put("{farm}/days/{on_day}/marks", json.object().put("marks", marks).finish())
+}
+
+data Class { ida: TestClient, ann: TestClient, bo: TestClient, cy: TestClient, farm: Text }
+
+// Plays three days, and leaves the last for the scenario to end. Cy does nothing.
+fn on_the_last_day(scenario: fn(Class)) {
+  with_server(() => {
+    (ida, ann, bo, cy) = (sign_up("ida"), sign_up("ann"), sign_up("bo"), sign_up("cy"))
+    farm = create_farm(ida, debriefed_farm)
+    for name in ["ann", "bo", "cy"] { _ = enroll(ida, farm, name) }
+    for on_day in [1, 2] {
+      expect fly(ann, farm, on_day, x: if on_day == 1 { 12 } else { 4 }, y: 0, "high").status()
+        == 201
+      if on_day == 2 { expect spray(ann, farm, 2, [(13, 2)]).status() == 200 }
+      expect fly(bo, farm, on_day, x: 4, y: 0, "low").status() == 201
+      expect water(bo, farm, on_day, x: 3, y: 1).status() == 200
+      end_days(ida, farm, [on_day])
+    }
+
+    path = `{"path":[{"x":2,"y":0,"height":"low"},{"x":10,"y":0,"height":"high"}]}`
+    expect bo.post("{farm}/days/3/flight", path).status() == 201
+    scenario(Class { ida, ann, bo, cy, farm })
+  })
+}
+
+fn id_of(trainee: TestClient, farm: Str) -> Text {
+  trainee.get("{farm}/trainees/me").text_at("trainee.id")
+}
+
+fn debrief_of(trainee: TestClient, farm: Str) -> Reply { trainee.get("{farm}/trainees/me/debrief") }
+
+// Returns the path, and then the joules, the squares seen and the four counts.
+fn row(debrief: Reply, at: Str) -> Text {
+  path = List.filled_by(debrief.int_at("{at}.path.size"), i => {
+    [x, y, height] = arrays.map(["x", "y", "height"], key => debrief.json_at("{at}.path.{i}.{key}"))
+    "({x}, {y}) {height.trim_chars("\"")}"
+  })
+
+  figures = ["joules_used", "squares_seen", "spotted", "too_faint", "unseen", "false_alarms"]
+  path.join(", ") + ": " + figures.map(figure => debrief.json_at("{at}.{figure}")).join(" ")
+}
+
+test "a debrief comes with the harvest, to its trainee and the instructor alone" {
+  on_the_last_day(Class { ida, ann, bo, farm, .. } => {
+    (path, eve) = ("{farm}/trainees/{id_of(ann, farm)}/debrief", sign_up("eve"))
+    for client in [ann, ida] { expect is_refusal(client.get(path), 409, "still_growing") }
+    for client in [bo, eve] { expect client.get(path).status() == 404 }
+
+    end_days(ida, farm, [3])
+    expect [ann, ida, bo, eve].map(client => client.get(path).status()) == [200, 200, 404, 404]
+    expect ida.get(path).body == debrief_of(ann, farm).body
+  })
+}
+
+test "a debrief tries each flight at each height, and names the best" {
+  on_the_last_day(Class { ida, ann, bo, cy, farm } => {
+    end_days(ida, farm, [3])
+    anns = debrief_of(ann, farm)
+    expect anns.int_at("saved_percent") == 4 and anns.int_at("flights.size") == 2
+    expect anns.int_at("flights.0.day") == 1 and anns.text_at("flights.0.best") == "medium"
+    expect row(anns, "flights.0.flown") == "(12, 0) high: 3000 128 5 0 0 11"
+    expect row(anns, "flights.0.low") == "(9, 0) low: 3800 22 0 0 5 0"
+    expect row(anns, "flights.0.medium") == "(12, 0) medium: 3500 64 5 0 0 7"
+    expect anns.json_at("flights.0.low.path") == `[{"x":9,"y":0,"height":"low"}]`
+    expect anns.int_at("flights.1.day") == 2 and anns.text_at("flights.1.best") == "low"
+    expect row(anns, "flights.1.flown") == "(4, 0) high: 1668 96 0 2 12 0"
+    expect row(anns, "flights.1.low") == "(4, 0) low: 1800 12 1 0 13 0"
+    expect row(anns, "flights.1.medium") == "(4, 0) medium: 1500 32 0 1 13 0"
+    for i in [0, 1] {
+      expect row(anns, "flights.{i}.high") == row(anns, "flights.{i}.flown")
+    }
+
+    bos = debrief_of(bo, farm)
+    expect bos.int_at("saved_percent") == -7
+    expect [0, 1, 2].map(i => bos.json_at("flights.{i}.best")) == ["null", `"low"`, `"high"`]
+    expect row(bos, "flights.2.flown") == "(2, 0) low, (10, 0) high: 2901 128 11 2 0 5"
+    expect row(bos, "flights.2.low") == "(2, 0) low, (9, 0) low: 3800 22 0 0 13 0"
+    expect row(bos, "flights.2.medium") == "(2, 0) medium, (10, 0) medium: 3000 56 8 0 5 4"
+    expect row(bos, "flights.2.high") == "(2, 0) high, (10, 0) high: 2668 128 11 2 0 5"
+
+    cys = debrief_of(cy, farm)
+    expect cys.int_at("saved_percent") == 0 and cys.json_at("flights") == "[]"
+  })
+}
+
+test "a trial that can't afford its climb stays on the ground, and a clean field has nothing to save" {
+  (level, unseen, saved_percent) = each((3, 1, "-167"), (0, 0, "null"))
+  body = `{"name":"Windy",`
+    + `"setup":{"grid":{"width":8,"height":8},"launch":{"x":0,"y":0},"days":1,`
+    + `"winds":[{"east":7,"south":0}],"battery":{"joules":1100,"reserve":200}},`
+    + `"outbreaks":[{"patch":{"trouble":"dry","x":7,"y":7,"radius":0,"level":LEVEL}}]}`
+  with_server(() => {
+    (ida, ann) = (sign_up("ida"), sign_up("ann"))
+    farm = create_farm(ida, body.replace("LEVEL", "{level}"))
+    _ = enroll(ida, farm, "ann")
+    expect fly(ann, farm, 1, x: 1, y: 0, "low").status() == 201
+    expect water(ann, farm, 1, x: 0, y: 0).status() == 200
+    end_days(ida, farm, [1])
+
+    anns = debrief_of(ann, farm)
+    expect row(anns, "flights.0.low") == "(1, 0) low: 635 6 0 0 {unseen} 0"
+    expect row(anns, "flights.0.medium") == "(1, 0) medium: 810 16 0 0 {unseen} 0"
+    expect row(anns, "flights.0.high") == ": 0 0 0 0 {unseen} 0"
+    expect anns.json_at("flights.0.best") == "null"
+      and anns.json_at("saved_percent") == saved_percent
+  })
+}
+
 test "a stranger sees nothing of a farm, even after the harvest" {
   with_class((ida, ann, farm) => {
     expect fly(ann, farm, 1, x: 9, y: 1, "medium").status() == 201
@@ -622,6 +740,7 @@ test "a stranger sees nothing of a farm, even after the harvest" {
       "{season}/flights/1",
       "{season}/harvest",
       "{season}/harvest.svg",
+      "{season}/debrief",
     ] {
       expect ann.get(path).status() == 200 and eve.get(path).status() == 404
     }
@@ -708,7 +827,10 @@ test "whatever a classmate flies or marks, a trainee gets the same replies all s
 
     var paths: List<Text> = ["outbreaks", "trainees", "standings"]
     for who in ["me", bo.get("{busy}/trainees/me").text_at("trainee.id")] {
-      for page in ["", "/harvest", "/harvest.svg"] { paths.push("trainees/{who}{page}") }
+      for page in ["", "/harvest", "/harvest.svg", "/debrief"] {
+        paths.push("trainees/{who}{page}")
+      }
+
       for on_day in 1..=setup.days { paths.push("trainees/{who}/flights/{on_day}") }
     }
 
@@ -778,6 +900,7 @@ fn set_up_class(name: Str) -> Customer {
 
   expect trainee.get("{finished_season}/harvest").status() == 200
   expect trainee.get("{finished_season}/harvest.svg").status() == 200
+  expect trainee.get("{finished_season}/debrief").status() == 200
   expect instructor.get("{finished}/standings").status() == 200
   Customer {
     people: [instructor, trainee],

@@ -5,6 +5,7 @@ import unicode
 import server/http { Request, Response, SignedIn }
 import server/verbs { Verbs }
 import ./access { Viewer }
+import ./debrief { Debrief }
 import ./harvest { Harvest }
 import ./picture
 import ./replay { ReplayDay }
@@ -14,6 +15,7 @@ import ./state { database, State, Trainee }
 pub fn add_routes(edit router: http.Router<Text>) {
   router.read("GET /farms/:farm/trainees/:trainee/harvest", show_harvest)
   router.read("GET /farms/:farm/trainees/:trainee/harvest.svg", draw_harvest)
+  router.read("GET /farms/:farm/trainees/:trainee/debrief", show_debrief)
   router.read("GET /farms/:farm/standings", show_standings)
 }
 
@@ -54,6 +56,14 @@ fn draw_harvest(caller: SignedIn<Text>, request: Request, farm: Str, trainee: St
   })
 
   http.bytes(200, "image/svg+xml", svg.into_bytes())
+}
+
+fn show_debrief(caller: SignedIn<Text>, request: Request, farm: Str, trainee: Str) -> Debrief {
+  database.read(request, state => {
+    viewer = access.viewer(state, caller.id, farm)
+    logbook = access.seat(state, viewer, trainee).trainee.logbook
+    Debrief.of(logbook, viewer.farm.setup, outbreaks_at_harvest(state, viewer))
+  })
 }
 
 data Standing is Json { id: Text, name: Text, score: Int }

@@ -1,0 +1,85 @@
+// A finished season, flown again at each height: what would that have cost, and found?
+import json { Json }
+import ./field { Field }
+import ./flight { Conditions, FlightPath, Height }
+import ./harvest { Harvest }
+import ./season { Day, Logbook, Outbreaks, Setup }
+import ./survey { Summary, Survey }
+import ./trial
+
+// One flight's waypoints, tried at each height.
+data Trials { low: Survey, medium: Survey, high: Survey }
+
+fn Trials.of(conditions: Conditions, field: Field, flown: FlightPath) -> Trials {
+  Trials {
+    low: Survey.of(conditions, field, trial.path_at(conditions, flown, :low)),
+    medium: Survey.of(conditions, field, trial.path_at(conditions, flown, :medium)),
+    high: Survey.of(conditions, field, trial.path_at(conditions, flown, :high)),
+  }
+}
+
+fn Trials.at(self, height: Height) -> read Survey {
+  match height {
+    :low => @low
+    :medium => @medium
+    :high => @high
+  }
+}
+
+// Judges finding trouble, and not the score.
+fn Trials.best(self) -> Height? {
+  Height.all.filter(height => @at(height).summary.spotted > 0).min_by(height => {
+    summary = @at(height).summary
+    (-summary.spotted, summary.false_alarms, summary.joules_used, height.meters)
+  })
+}
+
+// A day that was flown, and the field as it really was that day.
+data FlownDay { day: Day, field: Field, flown: Survey, trials: Trials }
+
+fn days_flown(logbook: Logbook, setup: Setup, fields: [Field]) -> List<FlownDay> {
+  var days = List<FlownDay>()
+  for i, field in fields {
+    day = i + 1
+    path = logbook.flights.get(day) else continue
+    conditions = setup.conditions(day)
+    flown = Survey.of(conditions, field, path)
+    days.push(FlownDay { day, field, flown, trials: Trials.of(conditions, field, path) })
+  }
+
+  days
+}
+
+pub data FlightDebrief {
+  day: Day,
+  flown: Summary,
+  low: Summary,
+  medium: Summary,
+  high: Summary,
+  best: Height?,
+}
+
+pub FlightDebrief is Json { writes_null = true }
+
+fn FlownDay.debrief(self) -> FlightDebrief {
+  FlightDebrief {
+    day: @day,
+    flown: @flown.summary,
+    low: @trials.low.summary,
+    medium: @trials.medium.summary,
+    high: @trials.high.summary,
+    best: @trials.best(),
+  }
+}
+
+pub data Debrief { saved_percent: Int?, flights: List<FlightDebrief> }
+pub Debrief is Json { writes_null = true }
+
+pub fn Debrief.of(logbook: Logbook, setup: Setup, outbreaks: Outbreaks) -> Debrief {
+  fields = logbook.fields_through(setup.days, setup, outbreaks)
+  days = days_flown(logbook, setup, fields)
+  Debrief {
+    saved_percent: Harvest.of(logbook, setup, outbreaks).saved_percent(),
+    flights: days.map(day => day.debrief()),
+  }
+}
