@@ -1,9 +1,10 @@
 // A finished season, flown again at each height: what would that have cost, and found?
 import json { Json }
-import ./field { Field }
+import ./field { Field, Mark, Patch }
 import ./flight { Conditions, FlightPath, Height }
+import ./grid { Grid, Square }
 import ./harvest { Harvest }
-import ./season { Day, Logbook, Outbreaks, Setup }
+import ./season { Day, Logbook, Outbreak, Outbreaks, Setup }
 import ./survey { Summary, Survey }
 import ./trial
 
@@ -72,7 +73,46 @@ fn FlownDay.debrief(self) -> FlightDebrief {
   }
 }
 
-pub data Debrief { saved_percent: Int?, flights: List<FlightDebrief> }
+pub data SpottedOn { flown: Day?, low: Day?, medium: Day?, high: Day? }
+pub SpottedOn is Json { writes_null = true }
+
+pub data OutbreakDebrief { day: Day, patch: Patch, spotted_on: SpottedOn, treated_on: Day? }
+pub OutbreakDebrief is Json { writes_null = true }
+
+fn first_spotted(outbreak: Outbreak, days: [FlownDay], grid: Grid) -> SpottedOn {
+  squares = grid.squares().filter(square => outbreak.patch.covers(square))
+  var first = SpottedOn { flown: none, low: none, medium: none, high: none }
+  for FlownDay { day, field, flown, trials } in days {
+    if day < outbreak.day { continue }
+    trouble = outbreak.patch.trouble
+    if first.flown is none and flown.spots(field, squares, trouble) { first.flown = day }
+    if first.low is none and trials.low.spots(field, squares, trouble) { first.low = day }
+    if first.medium is none and trials.medium.spots(field, squares, trouble) { first.medium = day }
+    if first.high is none and trials.high.spots(field, squares, trouble) { first.high = day }
+  }
+
+  first
+}
+
+// A mark on a square that didn't have the trouble cleared nothing.
+fn first_treated(outbreak: Outbreak, logbook: Logbook, fields: [Field]) -> Day? {
+  patch = outbreak.patch
+  for day in outbreak.day..=fields.size {
+    for Mark { trouble, x, y } in logbook.marks_on(day) {
+      is_on_patch = trouble == patch.trouble and patch.covers(Square { x, y })
+      if is_on_patch and fields[day - 1].level(x, y, trouble) > 0 { return day }
+    }
+  }
+
+  none
+}
+
+pub data Debrief {
+  saved_percent: Int?,
+  flights: List<FlightDebrief>,
+  outbreaks: List<OutbreakDebrief>,
+}
+
 pub Debrief is Json { writes_null = true }
 
 pub fn Debrief.of(logbook: Logbook, setup: Setup, outbreaks: Outbreaks) -> Debrief {
@@ -81,5 +121,11 @@ pub fn Debrief.of(logbook: Logbook, setup: Setup, outbreaks: Outbreaks) -> Debri
   Debrief {
     saved_percent: Harvest.of(logbook, setup, outbreaks).saved_percent(),
     flights: days.map(day => day.debrief()),
+    outbreaks: outbreaks.map(outbreak => OutbreakDebrief {
+      day: outbreak.day,
+      patch: outbreak.patch,
+      spotted_on: first_spotted(outbreak, days, setup.grid),
+      treated_on: first_treated(outbreak, logbook, fields),
+    }),
   }
 }

@@ -24,7 +24,7 @@ pub data Patch is Json {
   level: Level,
 }
 
-fn Patch.covers(self, square: Square) -> Bool {
+pub fn Patch.covers(self, square: Square) -> Bool {
   (square.x - @x) * (square.x - @x) + (square.y - @y) * (square.y - @y) <= @radius * @radius
 }
 

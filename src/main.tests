@@ -704,6 +704,27 @@ test "a debrief tries each flight at each height, and names the best" {
   })
 }
 
+test "a debrief says when each height first spotted an outbreak, and when it was treated" {
+  on_the_last_day(Class { ida, ann, bo, cy, farm } => {
+    end_days(ida, farm, [3])
+    columns = ["flown", "low", "medium", "high"].map(key => "spotted_on.{key}") + ["treated_on"]
+    for (trainee, weeds, dry) in [
+      (ann, "1 null 1 1 2", "null 2 null null null"),
+      (bo, "3 null 3 3 null", "2 2 null null 2"),
+      (cy, "null null null null null", "null null null null null"),
+    ] {
+      reply = debrief_of(trainee, farm)
+      expect reply.int_at("outbreaks.size") == 2
+      for i, days in [weeds, dry] {
+        expect columns.map(column => reply.json_at("outbreaks.{i}.{column}")).join(" ") == days
+        for key in ["outbreaks.{i}.day", "outbreaks.{i}.patch"] {
+          expect reply.json_at(key) == ida.get("{farm}/outbreaks").json_at(key)
+        }
+      }
+    }
+  })
+}
+
 test "a trial that can't afford its climb stays on the ground, and a clean field has nothing to save" {
   (level, unseen, saved_percent) = each((3, 1, "-167"), (0, 0, "null"))
   body = `{"name":"Windy",`

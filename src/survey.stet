@@ -7,7 +7,7 @@ import ./flight { Conditions, FlightPath, Waypoint }
 import ./grid { Square }
 
 // What a flight made of one kind of trouble on one square. Unlike the replay, it ignores marks.
-pub type Finding = spotted | too_faint | unseen | false_alarm | nothing
+type Finding = spotted | too_faint | unseen | false_alarm | nothing
 
 table finding_of(level: Level, reading: Level?) -> Finding {
   0 | none or some(0) => :nothing
@@ -17,7 +17,7 @@ table finding_of(level: Level, reading: Level?) -> Finding {
   _ | _               => :spotted
 }
 
-pub fn finding_at(field: Field, chart: Chart, square: Square, trouble: Trouble) -> Finding {
+fn finding_at(field: Field, chart: Chart, square: Square, trouble: Trouble) -> Finding {
   finding_of(field.level(square.x, square.y, trouble), chart.level(square, trouble))
 }
 
@@ -62,4 +62,9 @@ pub fn Survey.of(conditions: Conditions, field: Field, path: FlightPath?) -> Sur
   }
 
   Survey { chart, summary }
+}
+
+// Whether it spotted that trouble on any of these squares of the field that it was flown over.
+pub fn Survey.spots(self, field: Field, squares: [Square], trouble: Trouble) -> Bool {
+  squares.any(square => finding_at(field, @chart, square, trouble) is :spotted)
 }

@@ -22,7 +22,7 @@ pub fn path_at(conditions: Conditions, flown: FlightPath, height: Height) -> Fli
 // Returns the most waypoints, from the first, that would be accepted as a flight.
 fn most_accepted(conditions: Conditions, planned: FlightPath) -> Int {
   for count in reverse 1..planned.size + 1 {
-    if conditions.refusal(planned[..count]) is none { return count }
+    if conditions.refusal(copy planned[..count]) is none { return count }
   }
 
   0

@@ -1,0 +1,74 @@
+import ./field { Level, Radius, Trouble }
+import ./flight { Battery, Waypoint, Wind }
+
+const calm_strip = Setup {
+  grid: Grid { width: 12, height: 4 },
+  launch: Square { x: 0, y: 0 },
+  days: 3,
+  winds: [Wind { east: 0, south: 0 }],
+  battery: Battery { joules: 9_000, reserve: 0 },
+}
+
+fn weeds(day: Day, x: Int, level: Level, radius: Radius = 0) -> Outbreak {
+  Outbreak { day, patch: Patch { trouble: :weeds, x, y: 0, radius, level } }
+}
+
+// Flies east to `x` each day.
+fn daily_flights(x: Int) -> Logbook {
+  var logbook = Logbook {}
+  for day in 1..=3 { logbook.flights[day] = [Waypoint { x, y: 0, height: :low }] }
+
+  logbook
+}
+
+fn Logbook.mark(edit self, day: Day, trouble: Trouble, x: Int) {
+  @marks.get_or_insert(day, Set()).add(Mark { trouble, x, y: 0 })
+}
+
+test "days before an outbreak don't count, but a neighbor's trouble on its squares does" {
+  var logbook = daily_flights(2)
+  logbook.mark(1, :weeds, x: 2)
+  logbook.mark(3, :weeds, x: 2)
+  outbreaks: Outbreaks = [weeds(day: 2, x: 2, level: 0), weeds(day: 1, x: 2, level: 9, radius: 1)]
+  [late, early] = Debrief.of(logbook, calm_strip, outbreaks).outbreaks else panic("there are two")
+  expect late.spotted_on.flown == 2 and late.treated_on == 3
+  expect early.spotted_on.flown == 1 and early.treated_on == 1
+}
+
+test "trouble that has spread past an outbreak's radius doesn't count for it" {
+  var logbook = daily_flights(3)
+  logbook.mark(2, :weeds, x: 4)
+  debrief = Debrief.of(logbook, calm_strip, [weeds(day: 1, x: 5, level: 9)])
+  expect debrief.flights[1].flown.spotted == 1
+  expect debrief.outbreaks[0].spotted_on.flown is none and debrief.outbreaks[0].treated_on is none
+}
+
+test "a false alarm spots nothing, and a wasted mark treats nothing" {
+  var logbook = daily_flights(0)
+  logbook.mark(3, :weeds, x: 3)
+  logbook.mark(3, :dry, x: 2)
+  outbreaks: Outbreaks = [weeds(day: 3, x: 3, level: 0), weeds(day: 3, x: 2, level: 9)]
+  debrief = Debrief.of(logbook, calm_strip, outbreaks)
+  expect debrief.outbreaks.map(it => it.spotted_on.high) == [none, 3]
+  expect debrief.outbreaks.all(it => it.treated_on is none)
+}
+
+// Each height is given its spotted, false alarms and joules.
+fn best_of(figures: [(Int, Int, Int); 3]) -> Height? {
+  grounded = Survey.of(calm_strip.conditions(1), Field.healthy(calm_strip.grid), none)
+  surveys = figures.map(((spotted, false_alarms, joules_used)) => Survey {
+    ..grounded,
+    summary: Summary { ..grounded.summary, spotted, false_alarms, joules_used },
+  })
+
+  Trials { low: surveys[0], medium: surveys[1], high: surveys[2] }.best()
+}
+
+test "the best trial spots the most, and then has the fewest false alarms, joules and meters" {
+  expect best_of([(1, 0, 100), (1, 0, 100), (2, 9, 900)]) == :high
+  expect best_of([(2, 1, 100), (2, 0, 900), (2, 1, 100)]) == :medium
+  expect best_of([(2, 1, 900), (2, 1, 900), (2, 1, 899)]) == :high
+  expect best_of([(1, 1, 900), (2, 1, 900), (2, 1, 900)]) == :medium
+  expect best_of([(2, 1, 900), (2, 1, 900), (2, 1, 900)]) == :low
+  expect best_of([(0, 0, 100), (0, 3, 200), (0, 0, 0)]) is none
+}
