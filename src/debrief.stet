@@ -129,3 +129,25 @@ pub fn Debrief.of(logbook: Logbook, setup: Setup, outbreaks: Outbreaks) -> Debri
     }),
   }
 }
+
+// Returns the best height for each day's flight that has one.
+pub fn best_heights(logbook: Logbook, setup: Setup, outbreaks: Outbreaks) -> Map<Day, Height> {
+  fields = logbook.fields_through(setup.days, setup, outbreaks)
+  var heights = Map<Day, Height>()
+  for day, path in logbook.flights {
+    heights[day] = Trials.of(setup.conditions(day), fields[day - 1], path).best() else continue
+  }
+
+  heights
+}
+
+// How many flights had each height as their best.
+pub data BestCounts is Json { low: Int, medium: Int, high: Int }
+
+pub fn BestCounts.of(heights: [Height]) -> BestCounts {
+  BestCounts {
+    low: heights.count(height => height is :low),
+    medium: heights.count(height => height is :medium),
+    high: heights.count(height => height is :high),
+  }
+}

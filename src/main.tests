@@ -499,6 +499,10 @@ test "two trainees who play a drawn season side by side each get what the model 
   })
 }
 
+fn names_in(reply: Reply) -> List<Text> {
+  List.filled_by(reply.int_at("trainees.size"), i => reply.text_at("trainees.{i}.name"))
+}
+
 test "the standings go by score, and equal scores are listed by name" {
   with_class((ida, _, farm) => {
     // Neither the order of signing up nor its reverse is the order of the names.
@@ -512,6 +516,7 @@ test "the standings go by score, and equal scores are listed by name" {
     standings = ida.get("{farm}/standings")
     expect List.filled_by(5, i => standings.text_at("trainees.{i}.name"))
       == ["zed", "ann", "bo", "cy", "dee"]
+    expect names_in(ida.get("{farm}/debrief")) == names_in(standings)
   })
 }
 
@@ -527,6 +532,7 @@ test "equal scores go by the letters of a name, with or without capitals and acc
     standings = ida.get("{farm}/standings")
     expect List.filled_by(5, i => standings.text_at("trainees.{i}.name"))
       == ["ann", "Bo", "cy", "Émile", "Zed"]
+    expect names_in(ida.get("{farm}/debrief")) == names_in(standings)
   })
 }
 
@@ -725,6 +731,59 @@ test "a debrief says when each height first spotted an outbreak, and when it was
   })
 }
 
+test "the class's debrief comes with the harvest, to the instructor alone" {
+  on_the_last_day(Class { ida, ann, farm, .. } => {
+    (path, eve) = ("{farm}/debrief", sign_up("eve"))
+    expect is_refusal(ida.get(path), 409, "still_growing")
+    expect is_refusal(ann.get(path), 403, "not_instructor") and eve.get(path).status() == 404
+
+    end_days(ida, farm, [3])
+    expect is_refusal(ann.get(path), 403, "not_instructor") and eve.get(path).status() == 404
+    expect ida.get(path).status() == 200
+  })
+}
+
+// Returns the low, medium and high counts of each item in the list.
+fn best_counts(reply: Reply, list: Str) -> List<List<Int>> {
+  List.filled_by(reply.int_at("{list}.size"), i => {
+    ["low", "medium", "high"].map(height => reply.int_at("{list}.{i}.best.{height}"))
+  })
+}
+
+test "the class's debrief counts the best heights by trainee and by day, of those still enrolled" {
+  on_the_last_day(Class { ida, ann, bo, cy, farm } => {
+    end_days(ida, farm, [3])
+    class = ida.get("{farm}/debrief")
+    expect names_in(class) == ["ann", "cy", "bo"]
+    for i, (trainee, score, saved) in [(ann, 12_703, 4), (cy, 12_698, 0), (bo, 12_691, -7)] {
+      expect class.text_at("trainees.{i}.id") == id_of(trainee, farm)
+      expect class.int_at("trainees.{i}.score") == score
+      expect class.int_at("trainees.{i}.saved_percent") == saved
+    }
+
+    expect best_counts(class, "trainees") == [[1, 1, 0], [0, 0, 0], [1, 0, 1]]
+    expect best_counts(class, "days") == [[0, 1, 0], [2, 0, 0], [0, 0, 1]]
+
+    expect bo.delete("{farm}/trainees/me").status() == 204
+    without_bo = ida.get("{farm}/debrief")
+    expect names_in(without_bo) == ["ann", "cy"]
+    expect best_counts(without_bo, "days") == [[0, 1, 0], [1, 0, 0], [0, 0, 0]]
+  })
+}
+
+test "a farm with no trainees has each day and its wind in the class's debrief" {
+  with_server(() => {
+    ida = sign_up("ida")
+    farm = create_farm(ida)
+    end_days(ida, farm, [1, 2, 3])
+    expect ida.get("{farm}/debrief").body
+      == `{"trainees":[],"days":[`
+        + `{"day":1,"wind":{"east":0,"south":0},"best":{"low":0,"medium":0,"high":0}},`
+        + `{"day":2,"wind":{"east":6,"south":0},"best":{"low":0,"medium":0,"high":0}},`
+        + `{"day":3,"wind":{"east":0,"south":0},"best":{"low":0,"medium":0,"high":0}}]}`
+  })
+}
+
 test "a trial that can't afford its climb stays on the ground, and a clean field has nothing to save" {
   (level, unseen, saved_percent) = each((3, 1, "-167"), (0, 0, "null"))
   body = `{"name":"Windy",`
@@ -745,6 +804,7 @@ test "a trial that can't afford its climb stays on the ground, and a clean field
     expect row(anns, "flights.0.high") == ": 0 0 0 0 {unseen} 0"
     expect anns.json_at("flights.0.best") == "null"
       and anns.json_at("saved_percent") == saved_percent
+    expect ida.get("{farm}/debrief").json_at("trainees.0.saved_percent") == saved_percent
   })
 }
 
@@ -846,7 +906,7 @@ test "whatever a classmate flies or marks, a trainee gets the same replies all s
       for name in ["ann", "bo"] { _ = enroll(ida, farm, name) }
     }
 
-    var paths: List<Text> = ["outbreaks", "trainees", "standings"]
+    var paths: List<Text> = ["outbreaks", "trainees", "standings", "debrief"]
     for who in ["me", bo.get("{busy}/trainees/me").text_at("trainee.id")] {
       for page in ["", "/harvest", "/harvest.svg", "/debrief"] {
         paths.push("trainees/{who}{page}")
@@ -923,6 +983,7 @@ fn set_up_class(name: Str) -> Customer {
   expect trainee.get("{finished_season}/harvest.svg").status() == 200
   expect trainee.get("{finished_season}/debrief").status() == 200
   expect instructor.get("{finished}/standings").status() == 200
+  expect instructor.get("{finished}/debrief").status() == 200
   Customer {
     people: [instructor, trainee],
     leavers: [(spare, instructor.new_request("DELETE", spare_season, ""))],

@@ -5,11 +5,12 @@ import unicode
 import server/http { Request, Response, SignedIn }
 import server/verbs { Verbs }
 import ./access { Viewer }
-import ./debrief { Debrief }
+import ./debrief { BestCounts, Debrief }
+import ./flight { Wind }
 import ./harvest { Harvest }
 import ./picture
 import ./replay { ReplayDay }
-import ./season { Outbreaks }
+import ./season { Day, Outbreaks }
 import ./state { database, State, Trainee }
 
 pub fn add_routes(edit router: http.Router<Text>) {
@@ -17,6 +18,7 @@ pub fn add_routes(edit router: http.Router<Text>) {
   router.read("GET /farms/:farm/trainees/:trainee/harvest.svg", draw_harvest)
   router.read("GET /farms/:farm/trainees/:trainee/debrief", show_debrief)
   router.read("GET /farms/:farm/standings", show_standings)
+  router.read("GET /farms/:farm/debrief", show_class_debrief)
 }
 
 fn outbreaks_at_harvest(state: State, viewer: Viewer) -> Outbreaks {
@@ -79,9 +81,45 @@ fn show_standings(caller: SignedIn<Text>, request: Request, farm: Str) -> Standi
       score: Harvest.of(seat.trainee.logbook, seat.farm.setup, outbreaks).score,
     })
 
-    Standings { trainees: standings.sorted_by(it => (-it.score, alphabetical_key(it.name))) }
+    Standings { trainees: standings.sorted_by(it => rank(it.score, it.name)) }
   })
 }
+
+data TraineeRow { id: Text, name: Text, score: Int, saved_percent: Int?, best: BestCounts }
+TraineeRow is Json { writes_null = true }
+
+data DayRow is Json { day: Day, wind: Wind, best: BestCounts }
+data ClassDebrief is Json { trainees: List<TraineeRow>, days: List<DayRow> }
+
+fn show_class_debrief(caller: SignedIn<Text>, request: Request, farm: Str) -> ClassDebrief {
+  database.read(request, state => {
+    instructor = access.instructor(state, caller.id, farm)
+    (setup, outbreaks) = (instructor.farm.setup, outbreaks_at_harvest(state, instructor))
+    seats = access.class(state, instructor)
+    bests = seats.map(seat => debrief.best_heights(seat.trainee.logbook, setup, outbreaks))
+    trainees = List.filled_by(seats.size, i => {
+      yielded = Harvest.of(seats[i].trainee.logbook, setup, outbreaks)
+      TraineeRow {
+        id: seats[i].trainee_id,
+        name: seats[i].trainee.name,
+        score: yielded.score,
+        saved_percent: yielded.saved_percent(),
+        best: BestCounts.of(bests[i].values()),
+      }
+    })
+
+    days = List.filled_by(setup.days, i => {
+      day = i + 1
+      heights = bests.filter_map(by_day => by_day.get(day))
+      DayRow { day, wind: setup.wind(day), best: BestCounts.of(heights) }
+    })
+
+    ClassDebrief { trainees: trainees.sorted_by(it => rank(it.score, it.name)), days }
+  })
+}
+
+// The order of the standings.
+fn rank(score: Int, name: Str) -> (Int, Text) { (-score, alphabetical_key(name)) }
 
 // Splitting an accent from its letter puts Émile among the names that begin with E.
 fn alphabetical_key(name: Str) -> Text { unicode.nfd(unicode.name_key(name)) }
