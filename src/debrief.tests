@@ -1,5 +1,7 @@
+import random
 import ./field { Level, Radius, Trouble }
 import ./flight { Battery, Waypoint, Wind }
+import ./model { Model }
 
 const calm_strip = Setup {
   grid: Grid { width: 12, height: 4 },
@@ -71,4 +73,20 @@ test "the best trial spots the most, and then has the fewest false alarms, joule
   expect best_of([(1, 1, 900), (2, 1, 900), (2, 1, 900)]) == :medium
   expect best_of([(2, 1, 900), (2, 1, 900), (2, 1, 900)]) == :low
   expect best_of([(0, 0, 100), (0, 3, 200), (0, 0, 0)]) is none
+}
+
+type FewDays = Int where 1 <= it <= 8
+
+test "a drawn season's debrief agrees with the model" (seed: u32, days: FewDays) {
+  set_time_limit(5m)
+  var rng = random.new(seed)
+  var setup = model.draw_setup(edit rng, days)
+  var logbook = model.draw_logbook(edit rng, setup)
+  model.tighten(edit rng, edit setup, edit logbook)
+  outbreaks = model.draw_outbreaks(edit rng, setup)
+
+  expected = Model(logbook, setup, outbreaks).debrief()
+  expect Debrief.of(logbook, setup, outbreaks) == expected
+  expect best_heights(logbook, setup, outbreaks)
+    == Map.of_pairs(expected.flights.filter_map(it => (it.day, try it.best)))
 }

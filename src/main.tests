@@ -8,6 +8,7 @@ import server/request_search
 import server/scenarios { kill, start, Reply, TestClient, anonymous, as_user, day, wait }
 import server/two_worlds
 import ./field { Mark, Patch, Trouble }
+import ./flight { Height }
 import ./model { Model }
 import ./season { Logbook, Outbreak, Outbreaks, Setup }
 
@@ -486,7 +487,7 @@ test "two trainees who play a drawn season side by side each get what the model 
 
     kill()
     start([])
-    standings = ida.get("{farm}/standings")
+    (standings, debriefed) = (ida.get("{farm}/standings"), ida.get("{farm}/debrief"))
     for i, expected in models {
       expect ida.get(seasons[i]).int_at("trainee.squares_seen") == expected.squares_seen(days)
       reply = class[i].get("{farm}/trainees/me/harvest")
@@ -495,6 +496,12 @@ test "two trainees who play a drawn season side by side each get what the model 
       expect ida.get("{seasons[i]}/harvest").body == reply.body
       place = if standings.text_at("trainees.0.name") == class[i].name { 0 } else { 1 }
       expect standings.int_at("trainees.{place}.score") == expected.harvest().score
+
+      debrief = expected.debrief()
+      expect debrief_of(class[i], farm).body == json.encode(debrief)
+      expect debriefed.int_at("trainees.{place}.score") == expected.harvest().score
+      expect best_counts(debriefed, "trainees")[place]
+        == Height.all.map(height => debrief.flights.count(it => it.best == height))
     }
   })
 }
@@ -781,6 +788,41 @@ test "a farm with no trainees has each day and its wind in the class's debrief" 
         + `{"day":1,"wind":{"east":0,"south":0},"best":{"low":0,"medium":0,"high":0}},`
         + `{"day":2,"wind":{"east":6,"south":0},"best":{"low":0,"medium":0,"high":0}},`
         + `{"day":3,"wind":{"east":0,"south":0},"best":{"low":0,"medium":0,"high":0}}]}`
+  })
+}
+
+test "each trial that takes off can really be flown that day, and gives the same" (seed: u32) {
+  set_time_limit(5m)
+  var rng = random.new(seed)
+  var setup = model.draw_setup(edit rng, days: 4)
+  var logbook = model.draw_logbook(edit rng, setup)
+  model.tighten(edit rng, edit setup, edit logbook)
+  outbreaks = model.draw_outbreaks(edit rng, setup)
+  expected = Model(logbook, setup, outbreaks)
+  height = Height.all[rng.below(3)]
+
+  with_server(() => {
+    (ida, ann, bo) = (sign_up("ida"), sign_up("ann"), sign_up("bo"))
+    farm = create_farm(ida, farm_body(setup, outbreaks))
+    for name in ["ann", "bo"] { _ = enroll(ida, farm, name) }
+
+    // Bo marks what Ann does, and flies her trials.
+    var copied = Logbook { marks: logbook.marks }
+    for flight in expected.debrief().flights {
+      tried = [flight.low, flight.medium, flight.high][Int(height)].path
+      if not tried.is_empty() { copied.flights[flight.day] = tried }
+    }
+
+    for on_day in 1..=setup.days {
+      play_day(ann, farm, on_day, logbook, expected)
+      play_day(bo, farm, on_day, copied, Model(copied, setup, outbreaks))
+      end_days(ida, farm, [on_day])
+    }
+
+    (anns, bos) = (debrief_of(ann, farm), debrief_of(bo, farm))
+    trials = List.filled_by(logbook.flights.size, i => "flights.{i}.{height.name}")
+    expect trials.filter(at => anns.int_at("{at}.path.size") > 0).map(at => anns.json_at(at))
+      == List.filled_by(copied.flights.size, i => bos.json_at("flights.{i}.flown"))
   })
 }
 

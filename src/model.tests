@@ -2,12 +2,14 @@
 // of its functions or figures, so that one slip can't change both.
 import random { Rng }
 import ./camera { Reading }
+import ./debrief { Debrief, FlightDebrief, OutbreakDebrief, SpottedOn }
 import ./field { Maps, Mark, Patch, Trouble }
-import ./flight { Height, Waypoint }
+import ./flight { Battery, Height, Waypoint, Wind }
 import ./grid { Grid, Square }
 import ./harvest { Harvest }
 import ./replay { ReplayDay, Tally }
 import ./season { Logbook, Outbreak, Outbreaks, Setup }
+import ./survey { Summary }
 
 // A level for each kind of trouble on each square, by trouble, x and y.
 type Ground = Map<(Trouble, Int, Int), Int>
@@ -103,23 +105,24 @@ fn Model.path(self, day: Int) -> List<Waypoint> {
 
 // Returns each square that the drone passes over, with its height there.
 fn Model.track(self, day: Int) -> List<Waypoint> {
-  path = @path(day)
+  legs(@setup, @path(day)).flat_map(((from, to)) => line(from, to))
+}
+
+// Returns where each leg starts and ends. It's flown at the height of its end.
+fn legs(setup: Setup, path: List<Waypoint>) -> List<(Waypoint, Waypoint)> {
   last = path.last() else return []
-  home = Waypoint { x: @setup.launch.x, y: @setup.launch.y, height: last.height }
-  var track = List<Waypoint>(), from = home
-  for to in path + [home] {
-    steps = max((to.x - from.x).abs(), (to.y - from.y).abs())
-    for step in 0..steps {
-      x = from.x + nearest(F64((to.x - from.x) * step) / F64(steps))
-      y = from.y + nearest(F64((to.y - from.y) * step) / F64(steps))
-      track.push(Waypoint { x, y, height: to.height })
-    }
+  home = Waypoint { x: setup.launch.x, y: setup.launch.y, height: last.height }
+  stops = [home] + path + [home]
+  List.filled_by(stops.size - 1, i => (stops[i], stops[i + 1]))
+}
 
-    track.push(to)
-    from = to
-  }
-
-  track
+fn line(from: Waypoint, to: Waypoint) -> List<Waypoint> {
+  steps = max((to.x - from.x).abs(), (to.y - from.y).abs())
+  List.filled_by(steps, step => Waypoint {
+    x: from.x + nearest(F64((to.x - from.x) * step) / F64(steps)),
+    y: from.y + nearest(F64((to.y - from.y) * step) / F64(steps)),
+    height: to.height,
+  }) + [to]
 }
 
 fn nearest(number: F64) -> Int { (number + 0.5).floor().to_int() else panic("it's small") }
@@ -225,6 +228,165 @@ table outcome(has_trouble: Bool, is_marked: Bool, reading: Int?) -> Str {
   true  | false | _       => "S"
 }
 
+// Returns the meters, the airspeed in m/s and the percent of the wind that's felt.
+table figures_of(height: Height) -> (Int, Int, Int) {
+  :low    => (10, 5, 20)
+  :medium => (25, 8, 50)
+  :high   => (50, 12, 100)
+}
+
+// Finds the last joule that isn't enough, by halving. A joule is a hundredth of a second, and
+// lengths are in tenths of a millimeter.
+fn cruise(from: Waypoint, to: Waypoint, wind: Wind) -> Int {
+  (_, airspeed, percent) = figures_of(to.height)
+  var too_few = -1
+  for bit in reverse 0..16 {
+    joules = too_few + (1 << bit)
+    east = 100_000 * (to.x - from.x) - wind.east * percent * joules
+    south = 100_000 * (to.y - from.y) - wind.south * percent * joules
+    if east.pow(2) + south.pow(2) > (100 * airspeed * joules).pow(2) { too_few = joules }
+  }
+
+  too_few + 1
+}
+
+fn wind_on(setup: Setup, day: Int) -> Wind { setup.winds[(day - 1) % setup.winds.size] }
+
+fn cost(setup: Setup, day: Int, path: List<Waypoint>) -> Int {
+  var joules = 0, meters = 0
+  for (from, to) in legs(setup, path) {
+    joules += 20 * max(figures_of(to.height).0 - meters, 0) + cruise(from, to, wind_on(setup, day))
+    meters = figures_of(to.height).0
+  }
+
+  joules
+}
+
+fn is_accepted(setup: Setup, day: Int, path: List<Waypoint>) -> Bool {
+  setup.battery.joules - cost(setup, day, path) >= setup.battery.reserve
+}
+
+fn Model.trial_path(self, day: Int, height: Height) -> List<Waypoint> {
+  planned = @path(day).map(point => Waypoint { x: point.x, y: point.y, height })
+  var kept = List<Waypoint>()
+  for count in 1..=planned.size {
+    if is_accepted(@setup, day, copy planned[..count]) { kept = copy planned[..count] }
+  }
+
+  if kept == planned { return kept }
+  (from, to) = legs(@setup, planned)[kept.size]
+  further = line(from, to)[1..].filter(point => is_accepted(@setup, day, kept + [point]))
+  if further.last() is some(farthest) { kept + [farthest] } else { kept }
+}
+
+// The same season, if that day's trial had really been flown.
+fn Model.trial(self, day: Int, height: Height) -> Model {
+  var flights = @logbook.flights
+  path = @trial_path(day, height)
+  if path.is_empty() { _ = flights.swap_remove(day) } else { flights[day] = path }
+  Model { ..self, logbook: Logbook { flights, marks: @logbook.marks } }
+}
+
+// Returns the replay's letter for each trouble and square, as if nothing were marked. A false alarm
+// is an exclamation mark.
+fn Model.letters(self, day: Int) -> Map<(Trouble, Int, Int), Text> {
+  readings = @readings(day)
+  Map.of_pairs(@mornings[day - 1].map(((trouble, x, y), actual) => {
+    reading = finest(readings, trouble, x, y)
+    is_false_alarm = actual == 0 and reading is some(shown) and shown > 0
+    letter: Text = if is_false_alarm { "!" } else { outcome(actual > 0, false, reading) }
+    ((trouble, x, y), letter)
+  }))
+}
+
+fn Model.summary(self, day: Int) -> Summary {
+  letters = @letters(day).values().join("")
+  Summary {
+    path: @path(day),
+    joules_used: cost(@setup, day, @path(day)),
+    squares_seen: @squares_seen([day]),
+    spotted: letters.count("S"),
+    too_faint: letters.count("F"),
+    unseen: letters.count("U"),
+    false_alarms: letters.count("!"),
+  }
+}
+
+fn beats(a: Summary, b: Summary) -> Bool {
+  if a.spotted != b.spotted { return a.spotted > b.spotted }
+  if a.false_alarms != b.false_alarms { return a.false_alarms < b.false_alarms }
+  a.joules_used < b.joules_used
+}
+
+fn Model.flight_debrief(self, day: Int) -> FlightDebrief {
+  trials = Height.all.map(height => @trial(day, height).summary(day))
+  var winner = 0
+  for i in [1, 2] {
+    if beats(trials[i], trials[winner]) { winner = i }
+  }
+
+  best: Height? = if trials[winner].spotted > 0 { Height.all[winner] } else { none }
+  FlightDebrief {
+    day,
+    flown: @summary(day),
+    low: trials[0],
+    medium: trials[1],
+    high: trials[2],
+    best,
+  }
+}
+
+// Returns the first day, from the outbreak's, on which `counts` is true of one of its squares.
+fn Model.first_day(
+  self,
+  outbreak: Outbreak,
+  counts: fn(Int, [(Trouble, Int, Int)]) -> Bool,
+) -> Int? {
+  patch = outbreak.patch
+  spots = squares(@setup.grid)
+    .filter(((x, y)) => (x - patch.x).pow(2) + (y - patch.y).pow(2) <= patch.radius.pow(2))
+    .map(((x, y)) => (patch.trouble, x, y))
+  for day in outbreak.day..=@setup.days {
+    if counts(day, spots) { return day }
+  }
+
+  none
+}
+
+// With no height, it's about the real flights.
+fn Model.spotted_on(self, outbreak: Outbreak, height: Height?) -> Int? {
+  @first_day(outbreak, (day, spots) => {
+    letters = if height is some(tried) { @trial(day, tried).letters(day) } else { @letters(day) }
+    spots.any(spot => letters[spot] == "S")
+  })
+}
+
+fn Model.outbreak_debrief(self, outbreak: Outbreak) -> OutbreakDebrief {
+  OutbreakDebrief {
+    day: outbreak.day,
+    patch: outbreak.patch,
+    spotted_on: SpottedOn {
+      flown: @spotted_on(outbreak, none),
+      low: @spotted_on(outbreak, :low),
+      medium: @spotted_on(outbreak, :medium),
+      high: @spotted_on(outbreak, :high),
+    },
+    treated_on: @first_day(outbreak, (day, spots) => spots.any(((trouble, x, y)) => {
+      @is_marked(day, trouble, x, y) and level(@mornings[day - 1], trouble, x, y) > 0
+    })),
+  }
+}
+
+pub fn Model.debrief(self) -> Debrief {
+  Harvest { score, untended_crop, full_crop, .. } = @harvest()
+  percent = F64(100 * (score - untended_crop)) / F64(full_crop - untended_crop)
+  Debrief {
+    saved_percent: if untended_crop == full_crop { none } else { percent.floor().to_int() },
+    flights: @logbook.flights.keys().sorted().map(day => @flight_debrief(day)),
+    outbreaks: @outbreaks.map(outbreak => @outbreak_debrief(outbreak)),
+  }
+}
+
 // The rest draws seasons. Fields are small, so that patches, flights and marks often overlap.
 
 pub fn draw_setup(edit rng: Rng, days: Int) -> Setup {
@@ -277,4 +439,14 @@ pub fn draw_season(seed: u32, days: Int) -> (Logbook, Setup, Outbreaks) {
   var rng = random.new(seed)
   setup = draw_setup(edit rng, days)
   (draw_logbook(edit rng, setup), setup, draw_outbreaks(edit rng, setup))
+}
+
+// Gives the setup new winds, and a battery that's just enough for one of the flights, so that
+// trials often turn back. The flights that would then be refused are taken out.
+pub fn tighten(edit rng: Rng, edit setup: Setup, edit logbook: Logbook) {
+  setup.winds = List.filled_by(3, _ => Wind { east: rng.below(15) - 7, south: rng.below(15) - 7 })
+  costs = logbook.flights.map((day, path) => cost(setup, day, path))
+  reserve = rng.below(1_000)
+  setup.battery = Battery { joules: reserve + (rng.choice(costs) else return), reserve }
+  logbook.flights.retain((day, path) => is_accepted(setup, day, path))
 }
