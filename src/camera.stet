@@ -5,7 +5,7 @@
 import json { Json }
 import ./field { Field, Level, Trouble }
 import ./flight { FlightPath, Height, Leg }
-import ./grid { Coordinate, Grid, Square }
+import ./grid { Coordinate, Grid, max_side, Square }
 
 // A place where the camera takes a picture.
 pub data Shot { square: Square, height: Height }
@@ -139,14 +139,28 @@ pub spec fn Shot.sees(self, square: Square) -> Bool {
 }
 
 // The tiles that some shots took in. Those near an edge may be partly or wholly off the field.
-pub type View { tiles: Set<Tile> }
+pub type View { is_seen: List<Bool> }
+  claim @is_seen.size == 3 * tiles_across * tiles_across
+
+// There's room for the finest tiles of the largest field, and one more beyond each edge.
+const tiles_across = max_side + 2
+
+spec fn Tile.is_in_reach(self) -> Bool { -1 <= @column <= max_side and -1 <= @row <= max_side }
+
+fn Tile.slot(self) -> Int {
+  (Int(@height) * tiles_across + @row + 1) * tiles_across + @column + 1
+}
+
+fn View.has_tile(self, tile: Tile) -> Bool { @is_seen[tile.slot()] }
 
 pub fn View.of(shots: [Shot]) -> View {
   claim every tile: Tile {
-    result.tiles.has(tile) == any shot in shots { shot.takes_in(tile) }
+    if tile.is_in_reach() {
+      result.has_tile(tile) == any shot in shots { shot.takes_in(tile) }
+    }
   }
 
-  var view = View { tiles: Set() }
+  var view = View { is_seen: List.filled(3 * tiles_across * tiles_across, false) }
   for shot in shots { view.add(shot) }
 
   view
@@ -154,19 +168,21 @@ pub fn View.of(shots: [Shot]) -> View {
 
 fn View.add(edit self, shot: Shot) {
   claim every tile: Tile {
-    @tiles.has(tile) == ((old @tiles).has(tile) or shot.takes_in(tile))
+    if tile.is_in_reach() {
+      @has_tile(tile) == ((old self).has_tile(tile) or shot.takes_in(tile))
+    }
   }
 
   Tile { height, column, row } = tile_at(shot.square, shot.height)
   for each_row in [row - 1, row, row + 1] {
     for each_column in [column - 1, column, column + 1] {
-      @tiles.add(Tile { height, column: each_column, row: each_row })
+      @is_seen[Tile { height, column: each_column, row: each_row }.slot()] = true
     }
   }
 }
 
 pub fn View.has(self, square: Square) -> Bool {
-  Height.all.any(height => @tiles.has(tile_at(square, height)))
+  Height.all.any(height => @has_tile(tile_at(square, height)))
 }
 
 // Returns how many of the field's squares were seen.
@@ -191,10 +207,18 @@ fn tiles_seen(grid: Grid, shots: [Shot]) -> List<Tile> {
     any shot in shots { shot.takes_in(tile) }
   }
 
-  View.of(shots).tiles
-    .keys()
-    .filter(tile => not tile.squares(grid).is_empty())
-    .sorted_by(tile => (tile.height.tile_side, tile.row, tile.column))
+  view = View.of(shots)
+  var tiles = List<Tile>()
+  for height in Height.all {
+    for row in 0..grid.height.ceil_div(height.tile_side) {
+      for column in 0..grid.width.ceil_div(height.tile_side) {
+        tile = Tile { height, column, row }
+        if view.has_tile(tile) { tiles.push(tile) }
+      }
+    }
+  }
+
+  tiles
 }
 
 // Returns those of the tile's squares that are on the field.

@@ -97,10 +97,16 @@ pub fn Field.treated(self, marks: Set<Mark>) -> Field {
       == if marks.has(mark) { 0 } else { @level(mark.x, mark.y, mark.trouble) }
   }
 
-  field_from(@grid, (square, trouble) => {
-    level = @level(square.x, square.y, trouble)
-    if level > 0 and marks.has(Mark { trouble, x: square.x, y: square.y }) { 0 } else { level }
-  })
+  var rows = copy @rows
+  for Mark { trouble, x, y } in marks {
+    if not @grid.has(Square { x, y }) { continue }
+    match trouble {
+      :dry => rows[y][x].dry = 0
+      :weeds => rows[y][x].weeds = 0
+    }
+  }
+
+  Field { grid: @grid, rows }
 }
 
 // Returns the field one night later.
