@@ -77,6 +77,29 @@ fn timed_get(client: web.Client, what: Str, path: Url) -> List<u8> {
   body
 }
 
+// A development build is ten times slower, so there most of the class leaves first. To debrief them
+// all against the clock, run slow/full_class.sh.
+fn check_debriefs(instructor: web.Client, class: [web.Client], farm: Str) {
+  is_optimized = settings.bool("IS_OPTIMIZED") else false
+  staying = if is_optimized { class_size } else { 10 }
+  for trainee in class[staying..] {
+    _ = trainee.request("/farms/{farm}/trainees/me", web.Request { method: "DELETE" })
+  }
+
+  own = json.parse(timed_get(class[0], "debrief", "/farms/{farm}/trainees/me/debrief"))
+  bests = own.at("flights").items().map(flight => flight.at("best").text())
+  if bests.size != days { panic("some flights aren't debriefed") }
+
+  started = Clock.monotonic()
+  whole = json.parse(timed_get(instructor, "class's debrief", "/farms/{farm}/debrief"))
+  if is_optimized and Clock.monotonic() - started > 10s { panic("the class's debrief is too slow") }
+  for i, best in bests {
+    if whole.at("days").item(i).at("best").at(best).int() != staying {
+      panic("the debriefs differ")
+    }
+  }
+}
+
 fn main() {
   url = settings.url("URL") else panic("URL isn't set")
   var server = start()
@@ -109,6 +132,8 @@ fn main() {
   standings = json.parse(timed_get(instructor, "standings", "/farms/{farm}/standings"))
   last_score = standings.at("trainees").item(class_size - 1).at("score").int()
   if last_score != harvest.at("harvest").at("score").int() { panic("the scores differ") }
+
+  check_debriefs(instructor, class, farm)
 
   // On Windows, :term is a kill.
   stopped = exec.stop(server, :term, 10s)
