@@ -120,7 +120,10 @@ proof fn each_step_goes_one_square(east: Int, south: Int, x: Int, y: Int, step: 
   prove -steps * step <= east * step <= steps * step
 }
 
-data Tile { height: Height, column: Int, row: Int }
+// The camera can take in one tile beyond each edge of the largest field.
+type TileNumber = Int where -1 <= it <= max_side
+
+data Tile { height: Height, column: TileNumber, row: TileNumber }
 
 fn tile_at(square: Square, height: Height) -> Tile {
   Tile { height, column: square.x / height.tile_side, row: square.y / height.tile_side }
@@ -142,10 +145,7 @@ pub spec fn Shot.sees(self, square: Square) -> Bool {
 pub type View { is_seen: List<Bool> }
   claim @is_seen.size == 3 * tiles_across * tiles_across
 
-// There's room for the finest tiles of the largest field, and one more beyond each edge.
 const tiles_across = max_side + 2
-
-spec fn Tile.is_in_reach(self) -> Bool { -1 <= @column <= max_side and -1 <= @row <= max_side }
 
 fn Tile.slot(self) -> Int {
   (Int(@height) * tiles_across + @row + 1) * tiles_across + @column + 1
@@ -155,9 +155,7 @@ fn View.has_tile(self, tile: Tile) -> Bool { @is_seen[tile.slot()] }
 
 pub fn View.of(shots: [Shot]) -> View {
   claim every tile: Tile {
-    if tile.is_in_reach() {
-      result.has_tile(tile) == any shot in shots { shot.takes_in(tile) }
-    }
+    result.has_tile(tile) == any shot in shots { shot.takes_in(tile) }
   }
 
   var view = View { is_seen: List.filled(3 * tiles_across * tiles_across, false) }
@@ -168,9 +166,7 @@ pub fn View.of(shots: [Shot]) -> View {
 
 fn View.add(edit self, shot: Shot) {
   claim every tile: Tile {
-    if tile.is_in_reach() {
-      @has_tile(tile) == ((old self).has_tile(tile) or shot.takes_in(tile))
-    }
+    @has_tile(tile) == ((old self).has_tile(tile) or shot.takes_in(tile))
   }
 
   Tile { height, column, row } = tile_at(shot.square, shot.height)
@@ -190,6 +186,14 @@ pub fn coverage(grid: Grid, shots: [Shot]) -> Int {
   claim result == grid.squares().count(square => any shot in shots { shot.sees(square) })
 
   view = View.of(shots)
+  prove every square: Square {
+    view.has(square) == any shot in shots { shot.sees(square) }
+  } by {
+    prove every shot in shots {
+      shot.sees(square) == shot.takes_in(tile_at(square, shot.height))
+    }
+  }
+
   grid.squares().count(square => view.has(square))
 }
 
@@ -213,6 +217,7 @@ fn tiles_seen(grid: Grid, shots: [Shot]) -> List<Tile> {
     for row in 0..grid.height.ceil_div(height.tile_side) {
       for column in 0..grid.width.ceil_div(height.tile_side) {
         tile = Tile { height, column, row }
+        prove tile.starts_on(grid)
         if view.has_tile(tile) { tiles.push(tile) }
       }
     }
@@ -221,9 +226,14 @@ fn tiles_seen(grid: Grid, shots: [Shot]) -> List<Tile> {
   tiles
 }
 
+spec fn Tile.starts_on(self, grid: Grid) -> Bool {
+  0 <= @column * @height.tile_side < grid.width and 0 <= @row * @height.tile_side < grid.height
+}
+
 // Returns those of the tile's squares that are on the field.
 fn Tile.squares(self, grid: Grid) -> List<Square> {
   claim every square in result { grid.has(square) and tile_at(square, @height) == self }
+  claim if @starts_on(grid) { not result.is_empty() }
 
   side = @height.tile_side
   var squares = List<Square>()

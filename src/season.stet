@@ -77,7 +77,14 @@ pub fn Logbook.coverage(self, setup: Setup) -> Int {
   // The harm to rule out: more ground is covered than the field has.
   claim 0 <= result <= setup.grid.width * setup.grid.height
 
-  camera.coverage(setup.grid, @flights.keys().flat_map(day => @shots_on(day, setup.launch)))
+  shots = @flights.keys().flat_map(day => @shots_on(day, setup.launch))
+  prove every square: Square {
+    (any shot in shots { shot.sees(square) }) == any day in @flights.keys() {
+      any shot in @shots_on(day, setup.launch) { shot.sees(square) }
+    }
+  }
+
+  camera.coverage(setup.grid, shots)
 }
 
 pub fn Logbook.marks_on(self, day: Day) -> Set<Mark> {
