@@ -38,14 +38,25 @@ fn Trials.best(self) -> Height? {
 // A day that was flown, and the field as it really was that day.
 data FlownDay { day: Day, field: Field, flown: Survey, trials: Trials }
 
+fn FlownDay.of(day: Day, conditions: Conditions, field: Field, path: FlightPath) -> FlownDay {
+  claim result.day == day and result.debrief().is_about(conditions, field, path)
+
+  flown = Survey.of(conditions, field, path)
+  FlownDay { day, field, flown, trials: Trials.of(conditions, field, path) }
+}
+
 fn days_flown(logbook: Logbook, setup: Setup, fields: [Field]) -> List<FlownDay> {
+  claim every it in result {
+    it.day <= fields.size
+      and logbook.flights.get(it.day) is some(path)
+      and it.debrief().is_about(setup.conditions(it.day), fields[it.day - 1], path)
+  }
+
   var days = List<FlownDay>()
   for i, field in fields {
     day = i + 1
     path = logbook.flights.get(day) else continue
-    conditions = setup.conditions(day)
-    flown = Survey.of(conditions, field, path)
-    days.push(FlownDay { day, field, flown, trials: Trials.of(conditions, field, path) })
+    days.push(FlownDay.of(day, setup.conditions(day), field, path))
   }
 
   days
@@ -61,6 +72,26 @@ pub data FlightDebrief {
 }
 
 pub FlightDebrief is Json { writes_null = true }
+
+// Whether all four count all the trouble, and each trial that took off would have been accepted and
+// has the figures that really flying its path gives.
+spec fn FlightDebrief.is_about(
+  self,
+  conditions: Conditions,
+  field: Field,
+  flown: FlightPath,
+) -> Bool {
+  @flown == Survey.of(conditions, field, flown).summary
+    and (every it in [@flown, @low, @medium, @high] {
+      it.spotted + it.too_faint + it.unseen == survey.all_trouble(field)
+    })
+    and every it in [@low, @medium, @high] {
+      it.path.is_empty()
+        or (it.path.size <= 100
+          and conditions.refusal(it.path) is none
+          and it == Survey.of(conditions, field, it.path).summary)
+    }
+}
 
 fn FlownDay.debrief(self) -> FlightDebrief {
   FlightDebrief {
@@ -116,6 +147,16 @@ pub data Debrief {
 pub Debrief is Json { writes_null = true }
 
 pub fn Debrief.of(logbook: Logbook, setup: Setup, outbreaks: Outbreaks) -> Debrief {
+  // Each entry is about that day's saved flight, in that day's wind, over that day's field.
+  claim every entry in result.flights {
+    logbook.flights.get(entry.day) is some(path)
+      and entry.is_about(
+        setup.conditions(entry.day),
+        logbook.field_on(entry.day, setup.grid, outbreaks),
+        path,
+      )
+  }
+
   fields = logbook.fields_through(setup.days, setup, outbreaks)
   days = days_flown(logbook, setup, fields)
   Debrief {

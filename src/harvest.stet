@@ -32,6 +32,12 @@ pub fn Harvest.of(logbook: Logbook, setup: Setup, outbreaks: Outbreaks) -> Harve
 // How much of the loss that doing nothing brings was won back, after paying for the treatments.
 // It's none if there was nothing to save.
 pub fn Harvest.saved_percent(self) -> Int? {
+  claim (result is none) == (@untended_crop == @full_crop)
+  claim if result is some(percent) and @untended_crop < @full_crop {
+    (won, lost) = (@score - @untended_crop, @full_crop - @untended_crop)
+    percent * lost <= 100 * won < (percent + 1) * lost
+  }
+
   at_stake = @full_crop - @untended_crop
   if at_stake == 0 { none } else { (100 * (@score - @untended_crop)).floor_div(at_stake) }
 }

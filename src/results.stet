@@ -22,6 +22,8 @@ pub fn add_routes(edit router: http.Router<Text>) {
 }
 
 fn outbreaks_at_harvest(state: State, viewer: Viewer) -> Outbreaks {
+  claim succeeds == (viewer.farm.days_ended >= viewer.farm.setup.days)
+
   if not viewer.farm.is_over() {
     fail error.conflict("The season isn't over.", code: "still_growing")
   }
@@ -61,11 +63,21 @@ fn draw_harvest(caller: SignedIn<Text>, request: Request, farm: Str, trainee: St
 }
 
 fn show_debrief(caller: SignedIn<Text>, request: Request, farm: Str, trainee: Str) -> Debrief {
-  database.read(request, state => {
-    viewer = access.viewer(state, caller.id, farm)
-    logbook = access.seat(state, viewer, trainee).trainee.logbook
-    Debrief.of(logbook, viewer.farm.setup, outbreaks_at_harvest(state, viewer))
-  })
+  database.read(request, state => trainee_debrief(state, caller.id, farm, trainee))
+}
+
+fn trainee_debrief(state: State, member_id: Str, farm_id: Str, who: Str) -> Debrief {
+  // It goes to the trainee and their instructor once the last day has ended, and to nobody else.
+  spec named = if who == "me" { member_id } else { who }
+  claim succeeds
+    == (state.farms.row(farm_id) is some(farm)
+      and farm.days_ended >= farm.setup.days
+      and state.trainees.row((farm_id, named)) is not none
+      and (member_id == named or member_id == farm.instructor))
+
+  viewer = access.viewer(state, member_id, farm_id)
+  logbook = access.seat(state, viewer, who).trainee.logbook
+  Debrief.of(logbook, viewer.farm.setup, outbreaks_at_harvest(state, viewer))
 }
 
 data Standing is Json { id: Text, name: Text, score: Int }
@@ -92,30 +104,38 @@ data DayRow is Json { day: Day, wind: Wind, best: BestCounts }
 data ClassDebrief is Json { trainees: List<TraineeRow>, days: List<DayRow> }
 
 fn show_class_debrief(caller: SignedIn<Text>, request: Request, farm: Str) -> ClassDebrief {
-  database.read(request, state => {
-    instructor = access.instructor(state, caller.id, farm)
-    (setup, outbreaks) = (instructor.farm.setup, outbreaks_at_harvest(state, instructor))
-    seats = access.class(state, instructor)
-    bests = seats.map(seat => debrief.best_heights(seat.trainee.logbook, setup, outbreaks))
-    trainees = List.filled_by(seats.size, i => {
-      yielded = Harvest.of(seats[i].trainee.logbook, setup, outbreaks)
-      TraineeRow {
-        id: seats[i].trainee_id,
-        name: seats[i].trainee.name,
-        score: yielded.score,
-        saved_percent: yielded.saved_percent(),
-        best: BestCounts.of(bests[i].values()),
-      }
-    })
+  database.read(request, state => class_debrief(state, caller.id, farm))
+}
 
-    days = List.filled_by(setup.days, i => {
-      day = i + 1
-      heights = bests.filter_map(by_day => by_day.get(day))
-      DayRow { day, wind: setup.wind(day), best: BestCounts.of(heights) }
-    })
+fn class_debrief(state: State, member_id: Str, farm_id: Str) -> ClassDebrief {
+  claim if succeeds {
+    state.farms.row(farm_id) is some(farm)
+      and farm.instructor == member_id
+      and farm.days_ended >= farm.setup.days
+  }
 
-    ClassDebrief { trainees: trainees.sorted_by(it => rank(it.score, it.name)), days }
+  instructor = access.instructor(state, member_id, farm_id)
+  (setup, outbreaks) = (instructor.farm.setup, outbreaks_at_harvest(state, instructor))
+  seats = access.class(state, instructor)
+  bests = seats.map(seat => debrief.best_heights(seat.trainee.logbook, setup, outbreaks))
+  trainees = List.filled_by(seats.size, i => {
+    yielded = Harvest.of(seats[i].trainee.logbook, setup, outbreaks)
+    TraineeRow {
+      id: seats[i].trainee_id,
+      name: seats[i].trainee.name,
+      score: yielded.score,
+      saved_percent: yielded.saved_percent(),
+      best: BestCounts.of(bests[i].values()),
+    }
   })
+
+  days = List.filled_by(setup.days, i => {
+    day = i + 1
+    heights = bests.filter_map(by_day => by_day.get(day))
+    DayRow { day, wind: setup.wind(day), best: BestCounts.of(heights) }
+  })
+
+  ClassDebrief { trainees: trainees.sorted_by(it => rank(it.score, it.name)), days }
 }
 
 // The order of the standings.
