@@ -188,10 +188,6 @@ pub fn coverage(grid: Grid, shots: [Shot]) -> Int {
   view = View.of(shots)
   prove every square: Square {
     view.has(square) == any shot in shots { shot.sees(square) }
-  } by {
-    prove every shot in shots {
-      shot.sees(square) == shot.takes_in(tile_at(square, shot.height))
-    }
   }
 
   grid.squares().count(square => view.has(square))
