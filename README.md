@@ -3,7 +3,7 @@
 A season-long game for crop drone trainees, as an HTTP service. An instructor seeds a farm with dry
 patches and weeds. Each day a trainee flies one path on a limited battery, studies the readings, and
 marks squares for treatment, while the trouble keeps growing. At the end they see their harvest
-beside a replay of what they missed.
+beside a replay of what they missed, and a debrief of what each other height would have found.
 
 ## Run it
 
@@ -40,6 +40,7 @@ curl -s $farm/days/2/end -H "$ida" -X POST
 
 curl -s $farm/trainees/me/harvest -H "$ann"
 curl -s $farm/trainees/me/harvest.svg -H "$ann" > tmp/harvest.svg
+curl -s $farm/trainees/me/debrief -H "$ann"
 ```
 
 ## The game
@@ -76,6 +77,31 @@ around that. In a map, a digit is a level, `.` is 0 and `?` is out of view.
 **The replay** has each day's true levels, and what became of each square: `T` treated, `w` a wasted
 treatment, `S` spotted but left, `F` in view but too faint to show, or `U` unseen that day.
 
+**A trainee's debrief** has three parts.
+- `saved_percent` is 100 × (score − untended crop) ÷ (full crop − untended crop).
+- `flights` has each `day` that was flown. `flown` is the real flight, and `low`, `medium` and `high`
+  are trials: the same waypoints, all at that height, in that day's wind, over the trainee's field as
+  it really was that day. A trial turns back early if it has to, and affects no later day. `best`
+  names the trial that spotted most. It judges finding trouble, and not the score.
+- `outbreaks` has each one's `day` and `patch`, in the order seeded. `spotted_on` is the first day on
+  which the real flight, and each trial, spotted that kind of trouble there. `treated_on` is the first
+  on which a mark cleared it from a square. Days before the outbreak don't count. Only the squares
+  within its radius count, whatever brought the trouble there, so finding trouble that has spread
+  beyond them doesn't, and finding a neighboring patch's on them does.
+
+Each flight and trial has its `path`, `joules_used`, `squares_seen` and four counts:
+
+| Count | The trouble | Its reading |
+|-|-|-|
+| `spotted` | is there | is above 0 |
+| `too_faint` | is there | is 0 |
+| `unseen` | is there | wasn't taken |
+| `false_alarms` | isn't there | is above 0 |
+
+**The class's debrief** lists the `trainees` in the standings' order, with their `id`, `name`, `score`
+and `saved_percent`, and the `days`, with their `day` and `wind`. Each also has `best`, which counts
+how many of its flights had `low`, `medium` or `high` as their best. NOTES.md has the finer rules.
+
 ## Routes
 
 `POST /join` and `POST /login` take a name and a password, and return the bearer token that the rest
@@ -100,7 +126,9 @@ need. `POST /logout` and `DELETE /me` undo them. `:trainee` is a trainee's id, o
 | `DELETE /farms/:farm/trainees/:trainee` | the same | Removes them, with their season |
 | `GET /farms/:farm/trainees/:trainee/flights/:day` | the same | Shows a flight's report again |
 | `GET /farms/:farm/trainees/:trainee/harvest` | the same, at harvest | Shows the harvest and the replay. `harvest.svg` draws them |
+| `GET /farms/:farm/trainees/:trainee/debrief` | the same, at harvest | Tries each flight at each height |
 | `GET /farms/:farm/standings` | instructor, at harvest | Ranks the class |
+| `GET /farms/:farm/debrief` | instructor, at harvest | Counts the best heights, by trainee and by day |
 
 A farm has 1 to 50 `outbreaks`, each with a `radius` of up to 8 squares, and a `setup`:
 
@@ -148,17 +176,30 @@ That the routes accept a valid request, and save just what was sent, is only tes
 - **Who sees what.** Looking up a season gives the named trainee's, to them and their instructor and
   to nobody else. A farm's outbreaks go to its instructor, and to a trainee only at harvest. The one
   other way to the outbreaks returns a flight's readings.
+- **Who gets a debrief.** A trainee's goes to them and their instructor once the last day has ended,
+  and to nobody else. The class's is refused before then, and to anyone but the instructor.
+- **Trials.** In a trainee's debrief, a trial that takes off would have been accepted that day. It has
+  the figures that the debrief gives a real flight of its path over that day's field, which come from
+  the same battery use, coverage and readings as a report's. For the flight and each trial, spotted,
+  too faint and unseen add up to all the trouble in the field that day. A trial's path is all at one
+  height, and keeps the most waypoints, from the first, that would be accepted. Where it then turns
+  back, and which count a square goes in, are only tested.
+- **The percent saved** is rounded down, and is null just when the untended crop is full.
 
 That each route passes these functions the right caller and day, and sends what they return, is only
 tested.
 
 **Only tested:**
-- The harvest, the replay and the standings. Whole drawn seasons are compared with a plain version of
-  the game in src/model.tests, both directly and through the routes.
+- The harvest, the replay, the standings and the rest of the debriefs: that each flight is listed with
+  each trial under its own height, `best`, the outbreaks' days and the class's counts. Whole drawn
+  seasons are compared with a plain version of the game in src/model.tests, both directly and through
+  the routes. A second trainee also really flies a drawn season's trials.
 - That no other reply or refusal gives away a hidden patch, or a classmate's flights and marks. The
   same play is run with and without the secret, and the trainee's replies are compared.
 - The picture, the lists and their pages, logging out, and deleting an account.
 - Requests that race, and what survives a crash or a failing disk. test/run.stet plays the largest
   season with a full class on the built server.
+- That the largest class is debriefed within 10 seconds. It takes about 3.5. That needs an optimized
+  build, so run slow/full_class.sh to check it.
 
 **Checked on every write:** the limits of 50 farms for an instructor, and 100 trainees on a farm.
