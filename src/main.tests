@@ -1,5 +1,4 @@
 // These tests run the real server on a simulated network, disk and clock.
-import arrays
 import json
 import random
 import tasks
@@ -666,8 +665,9 @@ fn debrief_of(trainee: TestClient, farm: Str) -> Reply { trainee.get("{farm}/tra
 // Returns the path, and then the joules, the squares seen and the four counts.
 fn row(debrief: Reply, at: Str) -> Text {
   path = List.filled_by(debrief.int_at("{at}.path.size"), i => {
-    [x, y, height] = arrays.map(["x", "y", "height"], key => debrief.json_at("{at}.path.{i}.{key}"))
-    "({x}, {y}) {height.trim_chars("\"")}"
+    point = "{at}.path.{i}"
+    (x, y) = (debrief.int_at("{point}.x"), debrief.int_at("{point}.y"))
+    "({x}, {y}) " + debrief.text_at("{point}.height")
   })
 
   figures = ["joules_used", "squares_seen", "spotted", "too_faint", "unseen", "false_alarms"]
