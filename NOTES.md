@@ -1,7 +1,7 @@
 # Notes
 
 ## Open questions
-None.
+- **Is it enough to warn only of what today's flight has shown?** The ticket on warnings asks for one on every mark that will be wasted, which clashes with rule 2. Marks can be replaced for free, so a trainee could try every square and map the whole field with no battery. Rule 2 is kept, so some wasted marks get no warning: those sent before today's flight, out of its view, or seen only from medium or high. That includes yesterday's marks sent again, until today's flight shows their squares, since a patch may have broken out there overnight. To warn of them all, rule 2 would have to go.
 
 ## Rules that must always hold
 1. My flight is refused unless it can get back to the launch point, in that day's wind, with the reserve intact. If it can, it isn't refused for its battery.
@@ -13,6 +13,8 @@ None.
 7. A trial that takes off is a flight that I'd have been allowed that day, and gives just what really flying its path would have.
 8. Spotted, too faint and unseen add up to all the trouble in my field that day, for my flight and for each of its three trials.
 9. No debrief shows before the harvest, or to a classmate.
+10. I'm never warned off a mark that would have cleared trouble.
+11. A warning never changes my marks or my score.
 
 ## Other rules
 - A day is a turn that the whole class shares, and that the instructor ends. No clock runs.
@@ -22,7 +24,8 @@ None.
 - Leaving erases a score, even after the harvest, and takes that trainee's flights out of the class's debrief.
 - The time that a reply takes needn't keep the field secret.
 - A refused flight doesn't use up the day. Battery and treatments that go unused don't carry over.
-- A trainee may mark any square, seen or not, with or without a flight. The reply doesn't say whether a mark hit, and a repeated mark counts once.
+- A trainee may mark any square, seen or not, with or without a flight. A repeated mark counts once.
+- A mark is warned of just when one reading from that trainee's flight today rules its trouble out: a 0 for a tile with only one or two squares on the field. A larger tile can round a level of 1 down to 0. Readings aren't combined with each other or with earlier days', and an instructor who plays is warned like anyone else.
 - Watering and spraying the same square are two treatments. Neither protects it from later trouble.
 - Where patches overlap, the worse level counts. A patch's center has to be on the field.
 - A tile that the field's edge cuts short averages only the squares that it has.
