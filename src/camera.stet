@@ -3,7 +3,7 @@
 // At each height the field is cut into tiles, counted from its northwest corner. The camera has
 // three pixels by three, which take in the tile beneath the drone and the eight around it.
 import json { Json }
-import ./field { Field, Level, Trouble }
+import ./field { Field, Level, Mark, Trouble }
 import ./flight { FlightPath, Height, Leg }
 import ./grid { Coordinate, Grid, max_side, Square }
 
@@ -195,6 +195,18 @@ pub fn coverage(grid: Grid, shots: [Shot]) -> Int {
 
 // The average levels in the tile whose northwest square is at x and y, to the nearest whole level.
 pub data Reading is Json { x: Int, y: Int, side: Int, dry: Level, weeds: Level }
+
+// Whether this reading shows that the mark's square has none of its trouble. A 0 isn't enough,
+// since an average of three squares or more rounds one level of 1 down to 0.
+pub fn Reading.rules_out(self, mark: Mark, grid: Grid) -> Bool {
+  (width, height) = (min(@side, grid.width - @x), min(@side, grid.height - @y))
+  level = match mark.trouble {
+    :dry => @dry
+    :weeds => @weeds
+  }
+
+  @x <= mark.x < @x + width and @y <= mark.y < @y + height and level == 0 and width * height <= 2
+}
 
 // Returns one reading for each tile that was seen, with the finest first.
 pub fn readings(field: Field, shots: [Shot]) -> List<Reading> {
