@@ -336,9 +336,15 @@ test "whatever fails, a trainee never gets readings from two flights in one day"
   })
 }
 
-fn spray(trainee: TestClient, farm: Str, on_day: Int, squares: [(Int, Int)]) -> Reply {
-  marks: List<Mark> = squares.map(((x, y)) => Mark { trouble: :weeds, x, y })
+fn weeds_at(x: Int, y: Int) -> Mark { Mark { trouble: :weeds, x, y } }
+fn dry_at(x: Int, y: Int) -> Mark { Mark { trouble: :dry, x, y } }
+
+fn put_marks(trainee: TestClient, farm: Str, on_day: Int, marks: List<Mark>) -> Reply {
   trainee.put("{farm}/days/{on_day}/marks", json.object().put("marks", marks).finish())
+}
+
+fn spray(trainee: TestClient, farm: Str, on_day: Int, squares: [(Int, Int)]) -> Reply {
+  put_marks(trainee, farm, on_day, squares.map(((x, y)) => weeds_at(x, y)))
 }
 
 test "a trainee's last marks of the day are treated, in their own field only" {
@@ -366,10 +372,90 @@ test "marks have to be today's, on the field and within the limit, and a repeat 
 
 test "watering and spraying one square are two treatments" {
   with_class((ida, ann, farm) => {
-    both = `{"marks":[{"trouble":"dry","x":1,"y":1},{"trouble":"weeds","x":1,"y":1}]}`
-    expect ann.put("{farm}/days/1/marks", both).body == both
+    both = `"marks":[{"trouble":"dry","x":1,"y":1},{"trouble":"weeds","x":1,"y":1}]`
+    expect ann.put("{farm}/days/1/marks", "\{{both}}").body == "\{{both},\"warnings\":[]}"
     end_days(ida, farm, [1, 2, 3])
     expect ann.get("{farm}/trainees/me/harvest").int_at("harvest.treatments") == 2
+  })
+}
+
+fn expect_marked(reply: Reply, marks: List<Mark>, warnings: List<Mark>) {
+  expect reply.status() == 200
+  expect reply.body == json.object().put("marks", marks).put("warnings", warnings).finish()
+}
+
+const warned_farm = `{"name":"Warnings",`
+  + `"setup":{"grid":{"width":8,"height":8},"launch":{"x":0,"y":0},"days":2,`
+  + `"winds":[{"east":0,"south":0}],"treatments_per_day":4},`
+  + `"outbreaks":[{"patch":{"trouble":"weeds","x":3,"y":1,"radius":0,"level":3}},`
+  + `{"day":2,"patch":{"trouble":"dry","x":5,"y":0,"radius":0,"level":1}}]}`
+
+test "a trainee is warned of marks that their flight shows to be wasted, and still pays for them" {
+  with_server(() => {
+    (ida, ann, bo) = (sign_up("ida"), sign_up("ann"), sign_up("bo"))
+    farm = create_farm(ida, warned_farm)
+    for name in ["ann", "bo"] { _ = enroll(ida, farm, name) }
+    (hit, beside, wrong_kind) = (weeds_at(3, 1), weeds_at(4, 1), dry_at(3, 1))
+
+    for trainee in [ann, bo] {
+      expect fly(trainee, farm, 1, x: 6, y: 0, "low").status() == 201
+    }
+
+    expect_marked(put_marks(ann, farm, 1, [hit]), [hit], warnings: [])
+    kept: List<Mark> = [beside, hit, wrong_kind]
+    expect_marked(put_marks(ann, farm, 1, kept + [beside]), kept, warnings: [beside, wrong_kind])
+    expect_marked(put_marks(bo, farm, 1, [beside]), [beside], warnings: [beside])
+    expect_marked(put_marks(bo, farm, 1, []), [], warnings: [])
+
+    off_field = put_marks(ann, farm, 1, [weeds_at(8, 0)])
+    too_many = put_marks(ann, farm, 1, List.filled_by(5, x => dry_at(x, 0)))
+    expect is_refusal(off_field, 400, "off_field") and not off_field.contains("warnings")
+    expect is_refusal(too_many, 422, "too_many_marks") and not too_many.contains("warnings")
+    expect ann.get("{farm}/trainees/me").json_at("treatments.0.marks") == json.encode(kept)
+    end_days(ida, farm, [1])
+
+    // Ann cleared her weeds, and Bo's have spread.
+    for trainee in [ann, bo] {
+      expect fly(trainee, farm, 2, x: 6, y: 0, "low").status() == 201
+    }
+
+    again: List<Mark> = [hit, beside, dry_at(5, 0)]
+    expect_marked(put_marks(ann, farm, 2, again), again, warnings: [hit, beside])
+    expect_marked(put_marks(bo, farm, 2, again), again, warnings: [])
+    end_days(ida, farm, [2])
+
+    for (trainee, figures, wasted) in [(ann, [6_400, 6, 6_370], 2), (bo, [6_394, 3, 6_379], 0)] {
+      reply = trainee.get("{farm}/trainees/me/harvest")
+      expect ["crop", "treatments", "score"].map(key => reply.int_at("harvest.{key}")) == figures
+      expect [0, 1].all(i => reply.int_at("replay.{i}.tally.wasted") == wasted)
+    }
+  })
+}
+
+test "a wasted mark gets no warning until today's flight has shown its square" {
+  with_class((ida, ann, farm) => {
+    marks: List<Mark> = [dry_at(10, 1), dry_at(11, 1)]  // The second is just out of view.
+    for on_day in [1, 2] {
+      expect_marked(put_marks(ann, farm, on_day, marks), marks, warnings: [])
+      expect fly(ann, farm, on_day, x: 9, y: 1, "low").status() == 201
+      expect_marked(put_marks(ann, farm, on_day, marks), marks, warnings: [dry_at(10, 1)])
+      end_days(ida, farm, [on_day])
+    }
+  })
+}
+
+test "warnings don't pick out the clean squares of a coarse reading, or take a 0 for clean" {
+  with_server(() => {
+    (ida, ann) = (sign_up("ida"), sign_up("ann"))
+    farm = create_farm(ida, warned_farm)
+    _ = enroll(ida, farm, "ann")
+    end_days(ida, farm, [1])
+
+    // The dry ground at (5, 0) is too faint to show.
+    report = fly(ann, farm, 2, x: 6, y: 0, each("medium", "high"))
+    expect report.text_at("maps.dry.0") == "........"
+    marks: List<Mark> = [dry_at(5, 0), dry_at(4, 0), weeds_at(3, 1), weeds_at(2, 0)]
+    expect_marked(put_marks(ann, farm, 2, marks), marks, warnings: [])
   })
 }
 
@@ -629,8 +715,7 @@ const debriefed_farm = `{"name":"Heights",`
   + `{"day":2,"patch":{"trouble":"dry","x":3,"y":1,"radius":0,"level":1}}]}`
 
 fn water(trainee: TestClient, farm: Str, on_day: Int, x: Int, y: Int) -> Reply {
-  marks: List<Mark> = [Mark { trouble: :dry, x, y }]
-  trainee.put("{farm}/days/{on_day}/marks", json.object().put("marks", marks).finish())
+  put_marks(trainee, farm, on_day, [dry_at(x, y)])
 }
 
 data Class { ida: TestClient, ann: TestClient, bo: TestClient, cy: TestClient, farm: Text }

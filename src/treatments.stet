@@ -3,20 +3,20 @@ import error
 import json { Json }
 import server/http { Request, Response, SignedIn }
 import server/verbs { Verbs }
-import ./access
+import ./access { Seat }
 import ./field { Mark }
 import ./grid { Square }
 import ./season { Day }
-import ./state { database }
+import ./state { database, State }
 
 pub fn add_routes(edit router: http.Router<Text>) {
   router.write("PUT /farms/:farm/days/:day/marks", set_marks)
 }
 
 data Marks is Json { marks: List<Mark> }
+data MarksReply is Json { marks: List<Mark>, warnings: List<Mark> }
 
-// Replaces today's marks. The reply mustn't say whether they hit anything, or marking would be a
-// way to scout with no battery.
+// Replaces today's marks.
 fn set_marks(
   caller: SignedIn<Text>,
   request: Request,
@@ -38,6 +38,15 @@ fn set_marks(
     var trainee = seat.trainee
     trainee.logbook.marks[day] = marks
     state.trainees.put(seat.key(), trainee)
-    http.json_of(200, Marks { marks: marks.keys() })
+    saved = marks.keys()
+    http.json_of(200, MarksReply { marks: saved, warnings: warnings(state, seat, day, saved) })
   })
+}
+
+// Returns the marks that the day's flight has shown to be wasted. It mustn't judge them by the real
+// field, or marking would be a way to scout with no battery.
+fn warnings(state: State, seat: Seat, day: Day, marks: [Mark]) -> List<Mark> {
+  if not seat.trainee.logbook.flights.has(day) { return [] }
+  readings = access.readings(state, seat, day)
+  marks.filter(mark => readings.any(reading => reading.rules_out(mark, seat.farm.setup.grid)))
 }
