@@ -459,6 +459,24 @@ test "warnings don't pick out the clean squares of a coarse reading, or take a 0
   })
 }
 
+test "when lists of marks race a flight, each is judged by itself, before the flight or after it" {
+  with_class((_, ann, farm) => {
+    lists: List<List<Mark>> = [[weeds_at(10, 1), weeds_at(9, 1)], [dry_at(10, 1)]]
+    replies = simulate(only: [], () => tasks.map_index(3, i => {
+      if i < 2 { put_marks(ann, farm, 1, lists[i]) } else { fly(ann, farm, 1, x: 9, y: 1, "low") }
+    }))
+
+    expect replies[2].status() == 201
+    for i, wasted in [weeds_at(9, 1), dry_at(10, 1)] {
+      is_after_flight = replies[i].int_at("warnings.size") > 0
+      expect_marked(replies[i], lists[i], if is_after_flight { [wasted] } else { [] })
+    }
+
+    saved = ann.get("{farm}/trainees/me").json_at("treatments.0.marks")
+    expect lists.any(marks => json.encode(marks) == saved)
+  })
+}
+
 test "when a flight, marks and the day's end race, just what was accepted is kept" {
   with_class((ida, ann, farm) => {
     replies = simulate(only: [], () => tasks.map_index(3, i => match i {
@@ -533,11 +551,11 @@ fn farm_body(setup: Setup, outbreaks: Outbreaks) -> Text {
   json.object().put("name", "Drawn").put("setup", setup).put("outbreaks", outbreaks).finish()
 }
 
-// Sends that day's marks and flight from the logbook, and checks the flight's report.
+// Sends that day's marks and flight from the logbook, and checks the flight's report. It then sends
+// the marks again, and checks their warnings.
 fn play_day(trainee: TestClient, farm: Str, on_day: Int, logbook: Logbook, expected: Model) {
   if logbook.marks.get(on_day) is some(marks) {
-    body = json.object().put("marks", marks.keys()).finish()
-    expect trainee.put("{farm}/days/{on_day}/marks", body).status() == 200
+    expect_marked(put_marks(trainee, farm, on_day, marks.keys()), marks.keys(), warnings: [])
   }
 
   path = logbook.flights.get(on_day) else return
@@ -550,6 +568,9 @@ fn play_day(trainee: TestClient, farm: Str, on_day: Int, logbook: Logbook, expec
   for figure in ["joules_used", "joules_left", "squares_seen"] {
     expect quote.int_at(figure) == report.int_at(figure)
   }
+
+  marks = logbook.marks.get(on_day)?.keys() else return
+  expect_marked(put_marks(trainee, farm, on_day, marks), marks, expected.warnings(on_day))
 }
 
 test "two trainees who play a drawn season side by side each get what the model says" (seed: u32) {

@@ -169,6 +169,21 @@ fn finest(readings: [Reading], trouble: Trouble, x: Int, y: Int) -> Int? {
   if trouble is :dry { reading.dry } else { reading.weeds }
 }
 
+// Returns the day's marks that will be wasted, of those that the flight leaves in no doubt: a tile
+// there reads 0, and wouldn't if the marked square had the faintest trouble.
+pub fn Model.warnings(self, day: Int) -> List<Mark> {
+  (ground, readings) = (@mornings[day - 1], @readings(day))
+  marks_on(@logbook, day).filter(Mark { trouble, x, y } => {
+    var faintest = ground
+    for _, edit actual in faintest { actual = 0 }
+    faintest[(trouble, x, y)] = 1
+    level(ground, trouble, x, y) == 0 and readings.any(tile => {
+      mean(ground, trouble, tile.x, tile.y, tile.side) == 0
+        and mean(faintest, trouble, tile.x, tile.y, tile.side) > 0
+    })
+  })
+}
+
 pub fn Model.squares_seen(self, days: [Int]) -> Int {
   readings = days.flat_map(day => @readings(day))
   squares(@setup.grid).count(((x, y)) => finest(readings, :dry, x, y) is not none)
