@@ -219,11 +219,30 @@ fn tiles_seen(grid: Grid, shots: [Shot]) -> List<Tile> {
     any shot in shots { shot.takes_in(tile) }
   }
 
+  claim every tile in result { tile.starts_on(grid) }
+  claim every tile: Tile {
+    if tile.starts_on(grid) and any shot in shots { shot.takes_in(tile) } { result.has(tile) }
+  }
+
   view = View.of(shots)
   var tiles = List<Tile>()
-  for height in Height.all {
+  for i, height in Height.all {
+    invariant every it: Tile {
+      if it.starts_on(grid) and view.has_tile(it) and Int(it.height) < i { tiles.has(it) }
+    }
+
     for row in 0..grid.height.ceil_div(height.tile_side) {
+      invariant every it: Tile {
+        is_done = (Int(it.height), it.row) < (i, row)
+        if it.starts_on(grid) and view.has_tile(it) and is_done { tiles.has(it) }
+      }
+
       for column in 0..grid.width.ceil_div(height.tile_side) {
+        invariant every it: Tile {
+          is_done = (Int(it.height), it.row, it.column) < (i, row, column)
+          if it.starts_on(grid) and view.has_tile(it) and is_done { tiles.has(it) }
+        }
+
         tile = Tile { height, column, row }
         prove tile.starts_on(grid)
         if view.has_tile(tile) { tiles.push(tile) }
@@ -242,11 +261,32 @@ spec fn Tile.starts_on(self, grid: Grid) -> Bool {
 fn Tile.squares(self, grid: Grid) -> List<Square> {
   claim every square in result { grid.has(square) and tile_at(square, @height) == self }
   claim if @starts_on(grid) { not result.is_empty() }
+  claim every square: Square {
+    if grid.has(square) and tile_at(square, @height) == self { result.has(square) }
+  }
+
+  claim if @starts_on(grid) {
+    result.size
+      == min(@height.tile_side, grid.width - @column * @height.tile_side)
+        * min(@height.tile_side, grid.height - @row * @height.tile_side)
+  }
 
   side = @height.tile_side
+  (left, right) = (max(@column * side, 0), min((@column + 1) * side, grid.width))
+  (top, bottom) = (max(@row * side, 0), min((@row + 1) * side, grid.height))
   var squares = List<Square>()
-  for y in max(@row * side, 0)..min((@row + 1) * side, grid.height) {
-    for x in max(@column * side, 0)..min((@column + 1) * side, grid.width) {
+  for y in top..bottom {
+    invariant if left < right { squares.size == (y - top) * (right - left) }
+    invariant every it: Square {
+      if left <= it.x < right and top <= it.y < y { squares.has(it) }
+    }
+
+    for x in left..right {
+      invariant if left < right { squares.size == (y - top) * (right - left) + x - left }
+      invariant every it: Square {
+        if left <= it.x < right and top <= it.y and (it.y, it.x) < (y, x) { squares.has(it) }
+      }
+
       squares.push(Square { x, y })
     }
   }
@@ -297,6 +337,50 @@ proof fn same_levels_same_average(a: Field, b: Field, squares: [Square], trouble
   }
 
   claim average(a, squares, trouble) == average(b, squares, trouble)
+}
+
+// The harm to rule out: a reading rules out trouble that's really there.
+pub proof fn what_is_ruled_out_is_absent(field: Field, shots: [Shot], mark: Mark) {
+  claim if readings(field, shots).any(reading => reading.rules_out(mark, field.grid)) {
+    field.level(mark.x, mark.y, mark.trouble) == 0
+  }
+
+  square = Square { x: mark.x, y: mark.y }
+  prove every tile in tiles_seen(field.grid, shots) {
+    if read_tile(field, tile).rules_out(mark, field.grid) { field.at(square, mark.trouble) == 0 }
+  } by {
+    one_tile_is_right(field, tile, mark)
+  }
+}
+
+proof fn one_tile_is_right(field: Field, tile: Tile, mark: Mark) {
+  require tile.starts_on(field.grid)
+  claim if read_tile(field, tile).rules_out(mark, field.grid) {
+    field.level(mark.x, mark.y, mark.trouble) == 0
+  }
+
+  if read_tile(field, tile).rules_out(mark, field.grid) {
+    squares = tile.squares(field.grid)
+    prove squares.has(Square { x: mark.x, y: mark.y })
+    prove squares.size <= 2
+    prove average(field, squares, mark.trouble) == 0
+  }
+}
+
+// A low shot leaves no doubt about a clean square that it sees.
+pub proof fn a_low_shot_rules_out_what_is_absent(field: Field, shots: [Shot], mark: Mark) {
+  spec square = Square { x: mark.x, y: mark.y }
+  spec is_seen = any shot in shots { shot.height is :low and shot.sees(square) }
+  claim if field.grid.has(square) and is_seen and field.at(square, mark.trouble) == 0 {
+    readings(field, shots).any(reading => reading.rules_out(mark, field.grid))
+  }
+
+  if field.grid.has(square) and is_seen and field.at(square, mark.trouble) == 0 {
+    tile = tile_at(square, :low)
+    prove tiles_seen(field.grid, shots).has(tile)
+    prove tile.squares(field.grid) == [square]
+    prove read_tile(field, tile).rules_out(mark, field.grid)
+  }
 }
 
 // Passing again over ground that has been seen, at any height, adds nothing to the coverage.
