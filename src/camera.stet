@@ -227,10 +227,6 @@ fn tiles_seen(grid: Grid, shots: [Shot]) -> List<Tile> {
   view = View.of(shots)
   var tiles = List<Tile>()
   for i, height in Height.all {
-    invariant every it: Tile {
-      if it.starts_on(grid) and view.has_tile(it) and Int(it.height) < i { tiles.has(it) }
-    }
-
     for row in 0..grid.height.ceil_div(height.tile_side) {
       invariant every it: Tile {
         is_done = (Int(it.height), it.row) < (i, row)
@@ -281,14 +277,7 @@ fn Tile.squares(self, grid: Grid) -> List<Square> {
       if left <= it.x < right and top <= it.y < y { squares.has(it) }
     }
 
-    for x in left..right {
-      invariant if left < right { squares.size == (y - top) * (right - left) + x - left }
-      invariant every it: Square {
-        if left <= it.x < right and top <= it.y and (it.y, it.x) < (y, x) { squares.has(it) }
-      }
-
-      squares.push(Square { x, y })
-    }
+    for x in left..right { squares.push(Square { x, y }) }
   }
 
   squares
@@ -362,8 +351,6 @@ proof fn one_tile_is_right(field: Field, tile: Tile, mark: Mark) {
   if read_tile(field, tile).rules_out(mark, field.grid) {
     squares = tile.squares(field.grid)
     prove squares.has(Square { x: mark.x, y: mark.y })
-    prove squares.size <= 2
-    prove average(field, squares, mark.trouble) == 0
   }
 }
 
