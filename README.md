@@ -74,6 +74,18 @@ the reserve.
 show from high up. Tiles are fixed to the field, and the camera sees the one beneath it and the eight
 around that. In a map, a digit is a level, `.` is 0 and `?` is out of view.
 
+**A warning** says that a mark will be wasted. The reply to a trainee's marks has `warnings` beside
+`marks`, in the same form and order, and each request is judged afresh:
+
+    {"marks": [{"trouble": "weeds", "x": 4, "y": 1}, {"trouble": "weeds", "x": 3, "y": 1}],
+     "warnings": [{"trouble": "weeds", "x": 4, "y": 1}]}
+
+It's only advice, so the mark is still saved, counts toward the limit and costs its 5 points.
+Warnings come from the readings of that trainee's flight today, so that marking can't be used to
+scout. A mark is warned of if its square read 0 for that trouble from `low`. A 0 from higher up can
+hide faint trouble, so it counts only where the field's edge cuts the tile to one or two squares.
+**A mark with no warning may still be wasted.** Fly first, and then send your marks, or send them again.
+
 **The replay** has each day's true levels, and what became of each square: `T` treated, `w` a wasted
 treatment, `S` spotted but left, `F` in view but too faint to show, or `U` unseen that day.
 
@@ -120,7 +132,7 @@ need. `POST /logout` and `DELETE /me` undo them. `:trainee` is a trainee's id, o
 | `GET /farms/:farm/trainees` | instructor | Shows who has flown, and their coverage |
 | `POST /farms/:farm/days/:day/quote` | the class | Prices a `path` for any day, without flying it |
 | `POST /farms/:farm/days/:day/flight` | trainee | Flies today's `path`, of 1 to 100 waypoints |
-| `PUT /farms/:farm/days/:day/marks` | trainee | Replaces today's `marks` |
+| `PUT /farms/:farm/days/:day/marks` | trainee | Replaces today's `marks`, and returns them with their `warnings` |
 | `POST /farms/:farm/days/:day/end` | instructor | Ends today |
 | `GET /farms/:farm/trainees/:trainee` | they or the instructor | Shows their marks and season coverage |
 | `DELETE /farms/:farm/trainees/:trainee` | the same | Removes them, with their season |
@@ -173,6 +185,11 @@ That the routes accept a valid request, and save just what was sent, is only tes
   Trouble that's left alone gains at least a level a day, up to 9. A treatment clears what was marked
   and nothing else, and the square is at level 1 at most the next morning, unless a patch breaks out
   there.
+- **Warnings.** A warning is always one of the marks sent, on a square with none of that trouble in
+  that trainee's field that day. Every such mark on a square that the day's flight saw from `low` is
+  warned of. Two flights with the same readings, on fields of the same size, give the same warnings,
+  whatever is really there. Their order, that tiles cut short by the edge give warnings too, and that
+  a warning changes no mark or score, are only tested.
 - **Who sees what.** Looking up a season gives the named trainee's, to them and their instructor and
   to nobody else. A farm's outbreaks go to its instructor, and to a trainee only at harvest. The one
   other way to the outbreaks returns a flight's readings.
