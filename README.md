@@ -162,8 +162,9 @@ levels at which trouble spreads, are only tested.
 **Proved of every route:**
 - No route can save a flight that doesn't get home with the reserve, in that day's wind.
 - No route can save a member's second flight of the day on a farm, even if they left in between.
-- No route can change a saved flight, or the marks of a day that has ended. Removing a trainee or a
-  farm deletes whole seasons.
+  Leaving isn't covered if an older release saved the first flight (see REVIEWS.md).
+- No route can change a saved flight, or the marks of a day that has ended, except by deleting the
+  whole season when its trainee or its farm is removed.
 - Only a farm's instructor can change it or enroll anyone, and only a trainee can play their season.
 
 That the routes accept a valid request, and save just what was sent, is only tested.
@@ -172,39 +173,39 @@ That the routes accept a valid request, and save just what was sent, is only tes
 - **The battery.** A path on the field is accepted just when the round trip leaves the reserve. The
   trip visits each waypoint, and comes home at the last height. Each leg is charged for its climb,
   and then the fewest whole joules that get the drone there in that day's wind.
-- **The view.** Every picture is taken on a leg of the trip, at its height and within half a square
-  of its line, and there's one at each end of each leg and at every square's step between.
-- **Readings.** A flight's report comes from that day's saved flight, over that trainee's field on
-  that day, and gives that flight's battery use and coverage. Two seasons with the same setup and
-  path, and the same levels in view, get the same report, whatever else differs. A saved flight's
-  report is never refused for what's in the field. That each tile in view has a reading, the
-  readings' values, and the maps made from them, are only tested.
+- **The view.** Every picture is taken at a leg's height, within half a square of its line. There's
+  one at each end of each leg, and one for every square of the way between.
+- **Readings.** A report gives the battery use, coverage and readings of that day's saved flight, over
+  that trainee's field on that day. That day's levels outside the camera's view can't change it, and
+  nothing in the field can get it refused. That each tile in view has a reading, the readings' values,
+  and the maps made from them, are only tested.
 - **Coverage,** of a flight or a season, is the number of the field's squares that at least one
   picture saw, so passing over seen ground again adds nothing.
 - **The field.** Patches break out, marks are treated, and trouble grows and spreads, in that order.
   Trouble that's left alone gains at least a level a day, up to 9. A treatment clears what was marked
   and nothing else, and the square is at level 1 at most the next morning, unless a patch breaks out
   there.
-- **Warnings.** A warning is always one of the marks sent, on a square with none of that trouble in
-  that trainee's field that day. Every such mark on a square that the day's flight saw from `low` is
-  warned of. Two flights with the same readings, on fields of the same size, give the same warnings,
-  whatever is really there. Their order, that tiles cut short by the edge give warnings too, and that
-  a warning changes no mark or score, are only tested.
+- **Warnings.** A warning is always one of the marks sent, and one that would be wasted. Every wasted
+  mark on a square that the day's flight saw from `low` is warned of. Warnings tell a trainee nothing
+  about the field that their readings haven't. It's only tested that they come in the marks' order,
+  that tiles cut short by the edge give them too, and that they change no mark or score.
 - **Who sees what.** Looking up a season gives the named trainee's, to them and their instructor and
   to nobody else. A farm's outbreaks go to its instructor, and to a trainee only at harvest. The one
   other way to the outbreaks returns a flight's readings.
-- **Who gets a debrief.** A trainee's goes to them and their instructor once the last day has ended,
-  and to nobody else. The class's is refused before then, and to anyone but the instructor.
-- **Trials.** In a trainee's debrief, a trial that takes off would have been accepted that day. It has
-  the figures that the debrief gives a real flight of its path over that day's field, which come from
-  the same battery use, coverage and readings as a report's. For the flight and each trial, spotted,
-  too faint and unseen add up to all the trouble in the field that day. A trial's path is all at one
-  height, and keeps the most waypoints, from the first, that would be accepted. Where it then turns
-  back, and which count a square goes in, are only tested.
-- **The percent saved** is rounded down, and is null just when the untended crop is full.
+- **Who gets a debrief.** Only a trainee and their instructor can ask for that trainee's, and they
+  get one just when the last day has ended. The class's is refused before then, and to anyone but the
+  instructor. That a debrief is made from the right trainee's season is only tested.
+- **Trials.** In a trainee's debrief, a trial that takes off would have been accepted that day, and
+  has the figures that really flying its path would have given. For the flight and each trial,
+  spotted, too faint and unseen add up to all the trouble in the field that day. Which of those a
+  square counts as is only tested.
+- **A trial's path** is all at one height, and keeps the most waypoints, from the first, that would be
+  accepted. Where it then turns back, and that the debrief's trials fly these paths, are only tested.
+- **The percent saved** is rounded down, and is null just when the untended crop is full. The score
+  and the crops that it's worked out from are only tested.
 
-That each route passes these functions the right caller and day, and sends what they return, is only
-tested.
+That each route passes these functions the right caller, season and day, and sends what they return,
+is only tested.
 
 **Only tested:**
 - The harvest, the replay, the standings and the rest of the debriefs: that each flight is listed with
