@@ -55,3 +55,47 @@ NOTES.md allows each of these, and each was tried. Only the first is still an op
 - A second server on the same data, data reached through a link, a journal cut short, and README.md's
   example.
 - The pictures were parsed as XML, but not looked at.
+
+## 2027-01-07, of 6acb444
+
+A second review of the same code, which looked where the first didn't. It found one more bug. The two
+above are still open.
+
+### Bugs
+
+**1. Someone who signs up with their email address can never be enrolled, so they can't play.**
+- Input: `POST /join` with `{"name": "ann@example.com", "password": "a long password"}`, which gets 200
+  and a token. ida creates a farm, and sends `POST /farms/:farm/trainees` with
+  `{"name": "ann@example.com"}`.
+- Right answer: 201, with ann enrolled. README.md says that the route "Enrolls the member with this
+  `name`", and neither it nor NOTES.md rules out such a name. If the name isn't allowed, it's `/join`
+  that should refuse it.
+- What it did: 400 `unknown_name`, "Nobody has signed up with that name." That's false: ann can log in
+  and create farms, and a second `/join` with the name gets 409. It's the same after a restart, by her
+  id, and on a farm of her own. No route renames her or confirms an address, so she needs a new account.
+- `J@ne`, `ann@farm`, `ann@` and `Ann @ North` fail in the same way. `@ann` and `ann.example.com` work.
+
+### For the owner to decide
+- **The picture can hide a patch that a trainee missed.** A square with both kinds of trouble is drawn
+  as the worse one alone, and as weeds on a tie. On a farm of 8 × 8 with weeds at (3, 3), radius 2,
+  level 9, adding dry ground at (3, 3), radius 1, level 9, left the day's map exactly the same. The
+  caption and the JSON replay do count both.
+
+### What was tried, on the built server
+- 50 odd names, through signing up and enrolling: email addresses, lookalikes, invisible characters,
+  other scripts and the longest. Those that got in were also ranked, and had their pictures parsed.
+- The pictures of 150 drawn seasons, shape by shape against the replay and the flights' reports. Each
+  square's color and shading, each track, mark and caption, and the crop agreed. They still haven't been
+  looked at, since there's no browser here.
+- 30 kills while 16 trainees flew and marked at once, over 39,000 writes and rewrites of the journal.
+  Nothing that had been accepted was lost, and nobody flew twice.
+- Files that can't grow, a data folder removed or its files replaced while in use, and a flipped bit.
+  The server refused the write, or refused to start, and said so.
+- 120 deletions of an account, each racing its enrollment and a new farm of its own, with 30 kills. No
+  trainee or farm was left behind.
+- 20,000 enrollments of one trainee, paged while farms were deleted, and then that account deleted.
+  Another member's cursor showed nothing.
+- The largest class's debrief while 30 trainees marked, while one left, and while the farm was deleted.
+  It stayed the same and took under 2 s, and the marks weren't held up.
+- Another member's idempotency key, a repeat after being removed, the order of marks across a restart,
+  a negative score, repeated JSON fields, other content types, HEAD and odd paths.
