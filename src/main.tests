@@ -6,8 +6,9 @@ import server/access_test { Customer }
 import server/request_search
 import server/scenarios { kill, start, Reply, TestClient, anonymous, as_user, day, wait }
 import server/two_worlds
-import ./field { Mark, Patch, Trouble }
-import ./flight { Height }
+import ./field { Level, Mark, Patch, Radius, Trouble }
+import ./flight { Height, Wind }
+import ./grid { Grid, Square }
 import ./model { Model }
 import ./season { Logbook, Outbreak, Outbreaks, Setup }
 
@@ -22,6 +23,12 @@ fn sign_up(name: Str) -> TestClient {
 fn log_in(name: Str) -> TestClient {
   as_user(name)
     .with_login(anonymous().post("/login", "name={name}&password={name}+password", :form))
+}
+
+// Unlike `sign_up`, this takes a name that a form would have to escape, and may be refused.
+fn join_as(name: Str) -> Reply {
+  login = json.object().put("name", name).put("password", "a long password").finish()
+  anonymous().post("/join", login)
 }
 
 fn is_refusal(reply: Reply, status: Int, code: Str) -> Bool {
@@ -104,9 +111,13 @@ test "an instructor can review the outbreaks, and delete the farm" {
   })
 }
 
+fn try_enroll(instructor: TestClient, farm: Str, name: Str) -> Reply {
+  instructor.post("{farm}/trainees", json.object().put("name", name).finish())
+}
+
 // Returns the path of the trainee's season.
 fn enroll(instructor: TestClient, farm: Str, name: Str) -> Text {
-  id = instructor.post("{farm}/trainees", json.object().put("name", name).finish()).text_at("id")
+  id = try_enroll(instructor, farm, name).text_at("id")
   "{farm}/trainees/{id}"
 }
 
@@ -136,6 +147,90 @@ test "an instructor enrolls members by name, once each, until the season is over
     expect is_refusal(ida.post("{farm}/trainees", `{"name":"bo"}`), 400, "unknown_name")
     end_days(ida, farm, [1, 2, 3])
     expect is_refusal(ida.post("{farm}/trainees", `{"name":"ida"}`), 409, "season_over")
+  })
+}
+
+fn patch_at_center(trouble: Trouble, radius: Radius, level: Level) -> Outbreak {
+  Outbreak { patch: Patch { trouble, x: 3, y: 3, radius, level } }
+}
+
+// One day on 8 × 8 squares, with no wind.
+fn calm_farm(outbreaks: Outbreaks = [patch_at_center(:weeds, radius: 2, level: 9)]) -> Text {
+  setup = Setup {
+    grid: Grid { width: 8, height: 8 },
+    launch: Square { x: 0, y: 0 },
+    days: 1,
+    winds: [Wind { east: 0, south: 0 }],
+  }
+
+  farm_body(setup, outbreaks)
+}
+
+test "a member who signs up with an email address can be enrolled by it, and can play" {
+  with_server(() => {
+    (ida, ann) = (sign_up("ida"), sign_up("ann"))
+    addressed = as_user("addressed").with_login(join_as("ann@example.com"))
+    farm = create_farm(ida, calm_farm())
+
+    enrolled = try_enroll(ida, farm, "ANN@Example.com")
+    expect enrolled.status() == 201 and enrolled.text_at("name") == "ann@example.com"
+    expect fly(addressed, farm, 1, x: 6, y: 0, "low").status() == 201
+    expect ann.get(farm).status() == 404
+    expect is_refusal(try_enroll(ida, farm, "ann@example.com"), 409, "already_enrolled")
+    expect is_refusal(try_enroll(ida, farm, "nobody@example.com"), 400, "unknown_name")
+  })
+}
+
+test "members who already have an @ in their names can be enrolled" {
+  with_server(() => {
+    ida = sign_up("ida")
+    names = ["J@ne", "ann@", "Ann @ North"]
+    for name in names { expect join_as(name).status() == 200 }
+    start([])
+
+    farm = create_farm(ida, calm_farm())
+    for name in names { expect try_enroll(ida, farm, name).status() == 201 }
+  })
+}
+
+// Each is in small letters and in capitals. There are few, so that drawn names are often alike.
+const name_parts = [
+  ("ann", "ANN"),
+  ("@", "@"),
+  ("@example.com", "@EXAMPLE.COM"),
+  (".", "."),
+  ("+", "+"),
+  (" ", " "),
+  ("l", "L"),
+  ("ł", "Ł"),
+  ("é", "É"),
+  ("e\u{301}", "E\u{301}"),
+  ("ж", "Ж"),
+  ("山", "山"),
+]
+
+test "any name that sign-up accepts enrolls that member, and nobody else" (seed: u32) {
+  set_time_limit(5m)
+  var rng = random.new(seed)
+  with_server(() => {
+    ida = sign_up("ida")
+    farm = create_farm(ida)
+    var joined = List<(Text, Text)>()
+    for _ in 0..20 {
+      parts = List.filled_by(1 + rng.below(3), _ => name_parts[rng.below(name_parts.size)])
+      spellings = List.filled_by(2, _ => {
+        parts.map(((small, capital)) => if rng.below(2) == 0 { small } else { capital }).join("")
+      })
+
+      reply = join_as(spellings[0])
+      if reply.status() == 200 { joined.push((reply.text_at("id"), spellings[1])) }
+    }
+
+    for i, (id, name) in joined {
+      enrolled = try_enroll(ida, farm, name)
+      expect enrolled.status() == 201 and enrolled.text_at("id") == id
+      expect ida.get("{farm}/trainees").int_at("trainees.size") == i + 1
+    }
   })
 }
 
@@ -636,8 +731,7 @@ test "the standings go by score, and equal scores are listed by name" {
 test "equal scores go by the letters of a name, with or without capitals and accents" {
   with_class((ida, _, farm) => {
     for name in ["Zed", "Émile", "cy", "Bo"] {
-      login = json.object().put("name", name).put("password", "a long password").finish()
-      expect anonymous().post("/join", login).status() == 200
+      expect join_as(name).status() == 200
       _ = enroll(ida, farm, name)
     }
 
@@ -721,8 +815,7 @@ test "the harvest is drawn beside each day, but not before the season is over" {
 test "a trainee's name can't break the picture" {
   with_class((ida, _, farm) => {
     name = "<b>\u{fffe}\u{ffff}"
-    login = json.object().put("name", name).put("password", "a long password").finish()
-    expect anonymous().post("/join", login).status() == 200
+    expect join_as(name).status() == 200
     season = enroll(ida, farm, name)
     end_days(ida, farm, [1, 2, 3])
     expect ida.get("{season}/harvest.svg").body.contains(">&lt;b&gt;\u{fffd}\u{fffd}: ")
