@@ -15,6 +15,7 @@
 9. No debrief shows before the harvest, or to a classmate.
 10. I'm never warned off a mark that would have cleared trouble.
 11. A warning never changes my marks or my score.
+12. If I can sign up with a name, my instructor can enroll me by it, and that enrolls nobody else.
 
 ## Other rules
 - A day is a turn that the whole class shares, and that the instructor ends. No clock runs.

@@ -120,6 +120,10 @@ how many of its flights had `low`, `medium` or `high` as their best. NOTES.md ha
 need. `POST /logout` and `DELETE /me` undo them. `:trainee` is a trainee's id, or `me`. An error is
 `{"error": code, "message": words}`.
 
+Any name that `/join` accepts can be enrolled, ignoring capitals. A name may be an email address, but
+**an address isn't checked,** so a stranger could have taken it. An instructor should ask each trainee
+what name they signed up with.
+
 | Route | Who | What it does |
 |-|-|-|
 | `POST /farms` | any member | Creates a farm, with the caller as its instructor |
@@ -214,6 +218,7 @@ is only tested.
   the routes. A second trainee also really flies a drawn season's trials.
 - That no other reply or refusal gives away a hidden patch, or a classmate's flights and marks. The
   same play is run with and without the secret, and the trainee's replies are compared.
+- That any name that sign-up accepts enrolls that member, and nobody else.
 - The picture, the lists and their pages, logging out, and deleting an account.
 - Requests that race, and what survives a crash or a failing disk. test/run.stet plays the largest
   season with a full class on the built server.

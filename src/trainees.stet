@@ -33,7 +33,8 @@ fn enroll(caller: SignedIn<Text>, request: Request, farm: Str, new: NewTrainee) 
       fail error.conflict("The season is over.", code: "season_over")
     }
 
-    member = tx.members.by_name(new.name)
+    // A name is only a label here, so one that looks like an email address needn't be confirmed.
+    member = tx.members.any_by_name(new.name)
       else fail error.bad_request("Nobody has signed up with that name.", code: "unknown_name")
     if state.trainees.has((farm, member.id)) {
       fail error.conflict("They're already enrolled.", code: "already_enrolled")
