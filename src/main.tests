@@ -812,6 +812,32 @@ test "the harvest is drawn beside each day, but not before the season is over" {
   })
 }
 
+test "the day's map changes with a patch that lies within one of the other kind" {
+  weeds = patch_at_center(:weeds, radius: 2, level: 9)
+  farms: List<(Outbreaks, Int, Int)> = [
+    ([weeds, patch_at_center(:dry, radius: 1, level: 9)], 6_238, 18),
+    ([weeds, patch_at_center(:dry, radius: 1, level: 2)], 6_273, 18),
+    ([weeds], 6_283, 13),
+  ]
+
+  with_server(() => {
+    (ida, _) = (sign_up("ida"), sign_up("ann"))
+    maps = farms.map(((outbreaks, score, unseen)) => {
+      farm = create_farm(ida, calm_farm(outbreaks))
+      season = enroll(ida, farm, "ann")
+      end_days(ida, farm, [1])
+      expect ida.get("{season}/harvest").int_at("harvest.score") == score
+
+      // The day's map is all that follows its caption.
+      drawing = ida.get("{season}/harvest.svg").body
+      (_, map) = drawing.cut_text("Left: {unseen} unseen, 0 faint, 0 spotted")
+      Text(map else panic("the caption is wrong"))
+    })
+
+    expect Set.of(maps).size == 3
+  })
+}
+
 test "a trainee's name can't break the picture" {
   with_class((ida, _, farm) => {
     name = "<b>\u{fffe}\u{ffff}"
