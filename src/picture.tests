@@ -1,5 +1,6 @@
-import ./field { Mark, Patch, Trouble }
+import ./field { Level, Mark, Patch, Radius, Trouble }
 import ./flight { Waypoint }
+import ./model { Model }
 import ./season { Logbook, Outbreak }
 
 const launch = Square { x: 0, y: 0 }
@@ -51,4 +52,86 @@ test "the crop's panel is brown where the crop was lost" {
   drawing = crop_panel(grid, crop_rows, totals).text()
   expect drawing.contains("d='M3 1h1v1H3' fill='{bare_soil.hex()}'")
   expect drawing.count(bare_soil.hex()) == 1 and drawing.contains(">100 points of crop lost")
+}
+
+fn between(text: Str, before: Str, after: Str) -> Text {
+  rest = text.cut_text(before).1 else panic("the shape has no {before}")
+  rest.cut_text(after).0
+}
+
+fn number_between(text: Str, before: Str, after: Str) -> F64 {
+  between(text, before, after).to_float() else panic("the shape isn't a rectangle")
+}
+
+// It's measured in squares.
+data Rectangle { left: F64, top: F64, width: F64, height: F64, fill: Text }
+
+// Returns a panel's filled shapes, in the order that they're painted.
+fn rectangles(drawing: Html) -> List<Rectangle> {
+  shapes = drawing.text().split_text("<path ").filter(shape => shape.contains("fill='#"))
+  shapes.map(shape => Rectangle {
+    left: number_between(shape, "M", " "),
+    top: number_between(shape, " ", "h"),
+    width: number_between(shape, "h", "v"),
+    height: number_between(shape, "v", "H"),
+    fill: between(shape, "fill='", "'"),
+  })
+}
+
+// Returns the colors that end up showing on a square, from its top to its bottom.
+fn colors_on(painted: [Rectangle], square: Square) -> List<Text> {
+  var colors = [0.1, 0.4, 0.6, 0.9].map(down => {
+    (x, y) = (F64(square.x) + 0.5, F64(square.y) + down)
+    uppermost =
+      painted.last_where(it => it.left < x < it.left + it.width and it.top < y < it.top + it.height)
+    uppermost?.fill else "bare"
+  })
+
+  colors.dedup()
+  colors
+}
+
+// Each kind that's there has the color that it would have alone, whatever else is on the square.
+fn colors_for(dry: Int, weeds: Int, was_seen: Bool) -> List<Text> {
+  ground = if was_seen { crop_green } else { crop_green.toward(shade, 45) }
+  stains = [(dry_amber, dry), (weed_purple, weeds)].filter(((_, level)) => level > 0)
+  if stains.is_empty() { return [ground.hex()] }
+  stains.map(((stain, level)) => ground.toward(stain, 45 + 55 * level / 9).hex())
+}
+
+test "each day's map shows each kind of trouble on each square, at its own level" (seed: u32) {
+  (logbook, setup, outbreaks) = model.draw_season(seed, days: 4)
+  expected = Model(logbook, setup, outbreaks)
+  for frame in replay.frames(logbook, setup, outbreaks) {
+    painted = rectangles(day_panel(frame, setup.launch))
+    (levels, seen) = (expected.replay(frame.day).levels, expected.chart(frame.day).dry)
+    for square in setup.grid.squares() {
+      Square { x, y } = square
+      (dry, weeds) = (levels.dry[y][x].to_digit(10) else 0, levels.weeds[y][x].to_digit(10) else 0)
+      expect colors_on(painted, square) == colors_for(dry, weeds, was_seen: seen[y][x] != '?')
+    }
+  }
+}
+
+fn at_center(trouble: Trouble, radius: Radius, level: Level) -> Outbreak {
+  Outbreak { patch: Patch { trouble, x: 3, y: 3, radius, level } }
+}
+
+test "a patch within one of the other kind shows both on its five squares, at any two levels" {
+  (outer, inner) = each((Trouble.weeds, Trouble.dry), (Trouble.dry, Trouble.weeds))
+  (outer_level, inner_level) = (each(1..=9), each(1..=9))
+  setup = Setup { grid: Grid { width: 8, height: 8 }, launch, days: 1 }
+  frames = replay.frames(Logbook {}, setup, [
+    at_center(outer, radius: 2, outer_level),
+    at_center(inner, radius: 1, inner_level),
+  ])
+
+  painted = rectangles(day_panel(frames[0], launch))
+  shared = [(3, 3), (2, 3), (4, 3), (3, 2), (3, 4)]
+  around = [(1, 3), (5, 3), (3, 1), (3, 5), (2, 2), (4, 2), (2, 4), (4, 4)]
+  for (x, y) in shared[..] + around {
+    within = if shared.has((x, y)) { inner_level } else { 0 }
+    (dry, weeds) = if inner is :dry { (within, outer_level) } else { (outer_level, within) }
+    expect colors_on(painted, Square { x, y }) == colors_for(dry, weeds, was_seen: false)
+  }
 }
