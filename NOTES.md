@@ -16,6 +16,7 @@
 10. I'm never warned off a mark that would have cleared trouble.
 11. A warning never changes my marks or my score.
 12. If I can sign up with a name, my instructor can enroll me by it, and that enrolls nobody else.
+13. The picture shows each kind of trouble that was on a square that day.
 
 ## Other rules
 - A day is a turn that the whole class shares, and that the instructor ends. No clock runs.

@@ -88,6 +88,8 @@ hide faint trouble, so it counts only where the field's edge cuts the tile to on
 
 **The replay** has each day's true levels, and what became of each square: `T` treated, `w` a wasted
 treatment, `S` spotted but left, `F` in view but too faint to show, or `U` unseen that day.
+The picture has dry ground in amber and weeds in purple, each as strong as its level. A square with
+both is split, with the dry ground above and the weeds below.
 
 **A trainee's debrief** has three parts.
 - `saved_percent` is 100 × (score − untended crop) ÷ (full crop − untended crop).
@@ -219,7 +221,9 @@ is only tested.
 - That no other reply or refusal gives away a hidden patch, or a classmate's flights and marks. The
   same play is run with and without the secret, and the trainee's replies are compared.
 - That any name that sign-up accepts enrolls that member, and nobody else.
-- The picture, the lists and their pages, logging out, and deleting an account.
+- The picture. Each square's colors are read back from drawn seasons' maps, and compared with the
+  plain version's levels.
+- The lists and their pages, logging out, and deleting an account.
 - Requests that race, and what survives a crash or a failing disk. test/run.stet plays the largest
   season with a full class on the built server.
 - That the largest class is debriefed within 10 seconds. It takes about 3.5. That needs an optimized

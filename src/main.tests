@@ -806,6 +806,7 @@ test "the harvest is drawn beside each day, but not before the season is over" {
       "Day 1: 1 treated, 1 wasted",
       "M1.5 1.5L9.5 1.5",
       "Left: 1 unseen",
+      "a split square has both: dry above, weeds below",
     ] {
       expect drawing.body.contains(words)
     }

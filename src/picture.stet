@@ -1,6 +1,6 @@
 // Draws a harvest beside its replay, as one SVG with a panel for the crop and one for each day.
 import markup
-import ./field { worst_level }
+import ./field { Trouble, worst_level }
 import ./flight { Height }
 import ./grid { Grid, Square }
 import ./harvest { full_crop_per_square, Harvest }
@@ -67,7 +67,7 @@ pub fn draw(
     <svg xmlns="http://www.w3.org/2000/svg" viewBox="0 0 {width} {height}" font-family="sans-serif" font-size="12" fill="#eee">
     <rect width="{width}" height="{height}" fill="{shade.hex()}"/>
     <text x="{margin}" y="34" font-size="22">{fit_for_xml(title)}: {harvest.score.with_commas()} points, against {harvest.untended_crop.with_commas()} for doing nothing</text>
-    <text x="{margin}" y="62" font-size="14"><tspan fill="{dry_amber.hex()}">■ dry</tspan> · <tspan fill="{weed_purple.hex()}">■ weeds</tspan> · shaded ground was out of view · ○ treated · × wasted · flown <tspan fill="{track_color(:low)}">low</tspan>, <tspan fill="{track_color(:medium)}">medium</tspan> or <tspan fill="{track_color(:high)}">high</tspan></text>
+    <text x="{margin}" y="62" font-size="14"><tspan fill="{dry_amber.hex()}">■ dry</tspan> · <tspan fill="{weed_purple.hex()}">■ weeds</tspan> · a split square has both: dry above, weeds below · shaded ground was out of view · ○ treated · × wasted · flown <tspan fill="{track_color(:low)}">low</tspan>, <tspan fill="{track_color(:medium)}">medium</tspan> or <tspan fill="{track_color(:high)}">high</tspan></text>
     {placed}
     </svg>
     """
@@ -94,7 +94,7 @@ fn crop_panel(grid: Grid, crop_rows: [List<Int>], harvest: Harvest) -> Html {
 
 fn day_panel(frame: Frame, launch: Square) -> Html {
   grid = frame.field.grid
-  var shapes = paint(grid, square => ground_color(frame, square))
+  var shapes = paint_ground(frame)
   if not frame.path.is_empty() {
     for leg in flight.round_trip(launch, frame.path) {
       line = "M{leg.from.x}.5 {leg.from.y}.5L{leg.to.x}.5 {leg.to.y}.5"
@@ -121,24 +121,44 @@ fn day_panel(frame: Frame, launch: Square) -> Html {
   panel("Day {frame.day}: {tally.treated} treated, {tally.wasted} wasted", missed, grid, shapes)
 }
 
-// Trouble stays bright on shaded ground, since that's what the trainee missed.
-fn ground_color(frame: Frame, square: Square) -> Color {
-  dry = frame.field.level(square.x, square.y, :dry)
-  weeds = frame.field.level(square.x, square.y, :weeds)
-  was_seen = frame.chart.level(square, :dry) is not none
-  ground = if was_seen { crop_green } else { crop_green.toward(shade, 45) }
-  ground.stained(if dry > weeds { dry_amber } else { weed_purple }, max(dry, weeds), worst_level)
+// A square with both kinds of trouble is painted as weeds, and then its top half as dry ground.
+fn paint_ground(frame: Frame) -> List<Html> {
+  whole = paint(frame.field.grid, square => {
+    ground_color(frame, square, if has(frame, square, :weeds) { :weeds } else { :dry })
+  })
+
+  top_halves = paint(frame.field.grid, height: 0.5, square => {
+    has_both = has(frame, square, :dry) and has(frame, square, :weeds)
+    if has_both { ground_color(frame, square, :dry) } else { none }
+  })
+
+  whole + top_halves
 }
 
-// Returns one rectangle for each run of a color along a row.
-fn paint(grid: Grid, color_at: fn(Square) -> Color) -> List<Html> {
+fn has(frame: Frame, square: Square, trouble: Trouble) -> Bool {
+  frame.field.level(square.x, square.y, trouble) > 0
+}
+
+// Trouble stays bright on shaded ground, since that's what the trainee missed.
+fn ground_color(frame: Frame, square: Square, trouble: Trouble) -> Color {
+  was_seen = frame.chart.level(square, trouble) is not none
+  ground = if was_seen { crop_green } else { crop_green.toward(shade, 45) }
+  stain = if trouble is :dry { dry_amber } else { weed_purple }
+  ground.stained(stain, frame.field.level(square.x, square.y, trouble), worst_level)
+}
+
+// Returns one rectangle for each run of a color along a row, reaching `height` down from its top.
+fn paint(grid: Grid, height: F64 = 1.0, color_at: fn(Square) -> Color?) -> List<Html> {
   var shapes = List<Html>()
   for y, row in grid.rows(color_at) {
     var x = 0
     for run in row.chunks_by(color => color) {
-      shapes.push(
-        "<path d='M{x} {y}h{run.size}v1H{x}' fill='{run[0].hex()}' shape-rendering='crispEdges'/>"
-      )
+      if run[0] is some(color) {
+        shapes.push(
+          "<path d='M{x} {y}h{run.size}v{height}H{x}' fill='{color.hex()}' shape-rendering='crispEdges'/>"
+        )
+      }
+
       x += run.size
     }
   }
