@@ -320,6 +320,58 @@ test "a trainee who leaves after flying, and is enrolled again, has still flown 
   })
 }
 
+// The journal that a scene left on a build of 6947b65, which kept a flight only in its logbook,
+// less its padding. Ida's farm is 8 × 8 and has two days. Ann and Bo have flown on day 1, and Cy is
+// enrolled but hasn't.
+const old_data = embed "../test/saved_by_6947b65/"
+
+fn after_an_upgrade(scenario: fn(Class)) {
+  scenarios.run(main, autostart: false, () => {
+    for (name, contents) in old_data { scenarios.write_file("data/{name}", contents) }
+    start([])
+    (ida, ann, bo, cy) = (log_in("ida"), log_in("ann"), log_in("bo"), log_in("cy"))
+    scenario(Class { ida, ann, bo, cy, farm: farms_listed(ida.get("/farms"))[0] })
+  })
+}
+
+test "a flight that an older release saved still counts after leaving or being removed" {
+  after_an_upgrade(Class { ida, ann, bo, cy, farm } => {
+    expect is_refusal(fly(ann, farm, 1, x: 0, y: 6, "low"), 409, "already_flown")
+    expect ann.delete("{farm}/trainees/me").status() == 204
+    for trainee in [bo, cy] {
+      expect ida.delete("{farm}/trainees/{id_of(trainee, farm)}").status() == 204
+    }
+
+    if each(false, true) {
+      kill()
+      start([])
+    }
+
+    for name in ["ann", "bo", "cy"] { _ = enroll(ida, farm, name) }
+    for trainee in [ann, bo] {
+      expect is_refusal(fly(trainee, farm, 1, x: 0, y: 6, "low"), 409, "already_flown")
+    }
+
+    expect fly(cy, farm, 1, x: 0, y: 6, "low").status() == 201
+    end_days(ida, farm, [1])
+    for trainee in [ann, bo, cy] {
+      expect fly(trainee, farm, 2, x: 0, y: 6, "low").status() == 201
+    }
+  })
+}
+
+test "an older release's flight doesn't use up the next day, even if leaving races the day's end" {
+  after_an_upgrade(Class { ida, ann, farm, .. } => {
+    replies = simulate(only: [], () => tasks.map_index(2, i => {
+      if i == 0 { ann.delete("{farm}/trainees/me") } else { ida.post("{farm}/days/1/end", "") }
+    }))
+
+    expect replies.map(reply => reply.status()) == [204, 200]
+    _ = enroll(ida, farm, "ann")
+    expect fly(ann, farm, 2, x: 0, y: 6, "low").status() == 201
+  })
+}
+
 type Move = fly | leave | be_removed | be_enrolled | end_day | crash
 
 // Flights and enrollments are listed more often, so that most days have a few of each.

@@ -1,0 +1,2 @@
+
+2068824369 7804 15 2 4017
