@@ -175,6 +175,18 @@ pub State is saved_state.Stored {
       tx.keeps_rule("a member who has flown can't fly again until the day ends", no_second_flight)
     proved require kept_no_second_flight
 
+    // The rule above can only refuse a second flight while there's a record of the first.
+    flight_remembered = trainees.all_changes(before.trainees, (key, was, now) => {
+      today = farms.get(key.0)?.today() else return true
+      was?.logbook.flights.has(today) != true
+        or now?.logbook.flights.has(today) == true
+        or flown_today.has(key)
+    })
+
+    kept_flight_remembered =
+      tx.keeps_rule("today's flight is remembered until the day ends", flight_remembered)
+    proved require kept_flight_remembered
+
     marked_today = all_logbook_changes(before, after, (farm, was, now) => {
       was.marks.all((day, _) => now.marks.has(day)) and now.marks.all((day, marks) => {
         was.marks.get(day) == marks

@@ -136,6 +136,23 @@ test "a member who has flown can't fly again until the day ends" {
   })
 }
 
+// Ann has flown today too, on a release that only kept that in her logbook.
+fn upgraded_state() -> State {
+  var state = sample_state()
+  state.edit_ann(ann => ann.logbook.flights[2] = low_to(5))
+  state
+}
+
+test "today's flight is remembered until the day ends" {
+  remover = each("ann", "ida")
+  expect not is_allowed_after(
+    upgraded_state(),
+    remover,
+    state => state.trainees.remove(("f", "ann")),
+  )
+  expect is_allowed_after(upgraded_state(), "ida", state => state.remove_farm("f"))
+}
+
 test "only today's marks change, and they're within the limit" {
   expect is_allowed("ann", state => state.edit_ann(ann => ann.logbook.marks[2] = marks(16)))
   expect not is_allowed("ann", state => state.edit_ann(ann => ann.logbook.marks[2] = marks(17)))
