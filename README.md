@@ -167,8 +167,8 @@ levels at which trouble spreads, are only tested.
 
 **Proved of every route:**
 - No route can save a flight that doesn't get home with the reserve, in that day's wind.
-- No route can save a member's second flight of the day on a farm, even if they left in between.
-  Leaving isn't covered if an older release saved the first flight (see REVIEWS.md).
+- No route can save a member's second flight of the day on a farm, even if they left or were removed in
+  between, whichever release saved the first.
 - No route can change a saved flight, or the marks of a day that has ended, except by deleting the
   whole season when its trainee or its farm is removed.
 - Only a farm's instructor can change it or enroll anyone, and only a trainee can play their season.

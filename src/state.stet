@@ -71,10 +71,22 @@ pub fn State.remove_farm(edit self, id: Str) {
   _ = @flown_today.remove_range(:under(id))
 }
 
+// Deletes a season, but not the fact that its trainee has flown today.
+pub fn State.remove_trainee(edit self, key: (Text, Text)) {
+  if @has_flight_today(key) { @flown_today.put(key, ()) }
+  @trainees.remove(key)
+}
+
+// A flight that an older release saved is only in the logbook, and not in `flown_today`.
+fn State.has_flight_today(self, key: (Text, Text)) -> Bool {
+  today = @farms.get(key.0)?.today() else return false
+  @trainees.get(key)?.logbook.flights.has(today) == true
+}
+
 // Deletes a removed member's farms and seasons. The library calls it as that member.
 pub fn State.remove_member(edit self, edit tx: Tx, _member_id: Str) {
   for id in @farms.all_with_key(it => it.instructor, tx.user_id).keys() { @remove_farm(id) }
-  for key in @trainees.all_with_key(it => it.member, tx.user_id).keys() { @trainees.remove(key) }
+  for key in @trainees.all_with_key(it => it.member, tx.user_id).keys() { @remove_trainee(key) }
 }
 
 // Tests each logbook that a change added or edited, as it was and as it is now.
@@ -132,8 +144,8 @@ pub State is saved_state.Stored {
         else => member == tx.user_id
       }
     })
-      and flown_today.all_changes(before.flown_today, ((_, member), _, now) => {
-        now is none or member == tx.user_id
+      and flown_today.all_changes(before.flown_today, (key, _, now) => {
+        now is none or key.1 == tx.user_id or before.has_flight_today(key)
       })
 
     kept_rightly_enrolled =

@@ -150,6 +150,7 @@ test "today's flight is remembered until the day ends" {
     remover,
     state => state.trainees.remove(("f", "ann")),
   )
+  expect is_allowed_after(upgraded_state(), remover, state => state.remove_trainee(("f", "ann")))
   expect is_allowed_after(upgraded_state(), "ida", state => state.remove_farm("f"))
 }
 

@@ -70,7 +70,7 @@ fn show(caller: SignedIn<Text>, request: Request, farm: Str, trainee: Str) -> Lo
 // An instructor may remove anyone, and a trainee may leave.
 fn remove(caller: SignedIn<Text>, request: Request, farm: Str, trainee: Str) -> Response {
   database.write(request, caller, (state, tx) => {
-    state.trainees.remove(access.seat(state, access.viewer(state, tx.user_id, farm), trainee).key())
+    state.remove_trainee(access.seat(state, access.viewer(state, tx.user_id, farm), trainee).key())
     http.empty(204)
   })
 }
