@@ -795,6 +795,29 @@ test "equal scores go by the letters of a name, with or without capitals and acc
   })
 }
 
+test "on equal scores, a letter with a stroke comes just after its plain one" {
+  (enrolled, listed) = each(
+    ("Zoe Łukasz Lars Mia Đặng Dan Øystein Émile", "Dan Đặng Émile Lars Łukasz Mia Øystein Zoe"),
+    ("Stig Søren Sophie łucja Lyn Ivo Ħanna Hugo", "Hugo Ħanna Ivo Lyn łucja Sophie Søren Stig"),
+    ("Uma Łukasz Ŧom Lukasz Tyra Øystein O’Brien", "Lukasz Łukasz O’Brien Øystein Tyra Ŧom Uma"),
+    ("Þóra Ægir Zoe Ðór Øystein Adam", "Adam Øystein Zoe Ægir Ðór Þóra"),
+  )
+
+  with_server(() => {
+    ida = sign_up("ida")
+    farm = create_farm(ida, calm_farm())
+    for name in enrolled.words() {
+      expect join_as(name).status() == 200
+      _ = enroll(ida, farm, name)
+    }
+
+    end_days(ida, farm, [1])
+    for page in ["standings", "debrief"] {
+      expect names_in(ida.get("{farm}/{page}")).join(" ") == listed
+    }
+  })
+}
+
 test "a trainee who is enrolled late, or again, finds the field as if they had done nothing" {
   with_class((ida, ann, farm) => {
     (bo, cy) = (sign_up("bo"), sign_up("cy"))
