@@ -36,7 +36,7 @@
 - An instructor may enroll themselves. Enrolling needs no consent, but a trainee may leave.
 - Deleting an account deletes its seasons, and the farms that it teaches on. A farm keeps the id of a member who flew today until the day ends.
 - A stranger gets 404 for a farm, and so does a classmate for another's season.
-- Equal scores are listed by name, ignoring capitals. An accented letter comes just after its plain one.
+- Equal scores go by the first letter that differs, so Ezra comes before Émile, and O’Brien before Ólafur. That holds in other scripts too, where Й is an accented И.
 - A trial that would be refused turns back early. It keeps the most waypoints, from the first, that would be accepted. It then adds one more, if any would be accepted: the farthest square along the next leg, past its start, of those where the camera takes a picture.
 - A trial that's left with no waypoints stays on the ground. Its `path` is empty, it uses and sees nothing, and all the trouble is unseen.
 - A debrief counts each square once for each kind of trouble, by that flight's finest reading of it, whatever was marked.

@@ -116,6 +116,10 @@ Each flight and trial has its `path`, `joules_used`, `squares_seen` and four cou
 and `saved_percent`, and the `days`, with their `day` and `wind`. Each also has `best`, which counts
 how many of its flights had `low`, `medium` or `high` as their best. NOTES.md has the finer rules.
 
+**Equal scores** are listed by name, ignoring capitals, and an accented letter comes just after its
+plain one. Đ, Ħ, Ł, Ø and Ŧ count as accented forms of D, H, L, O and T. Other letters that Unicode
+doesn't split into a letter and an accent don't count as accented, so Æ and Þ come after Z.
+
 ## Routes
 
 `POST /join` and `POST /login` take a name and a password, and return the bearer token that the rest
