@@ -1,7 +1,7 @@
 # Notes
 
 ## Open questions
-- **Is it enough to warn only of what today's flight has shown?** The ticket on warnings asks for one on every mark that will be wasted, which clashes with rule 2. Marks can be replaced for free, so a trainee could try every square and map the whole field with no battery. Rule 2 is kept, so some wasted marks get no warning: those sent before today's flight, out of its view, or seen only from medium or high. That includes yesterday's marks sent again, until today's flight shows their squares, since a patch may have broken out there overnight. To warn of them all, rule 2 would have to go.
+None.
 
 ## Rules that must always hold
 1. My flight is refused unless it can get back to the launch point, in that day's wind, with the reserve intact. If it can, it isn't refused for its battery.
@@ -33,6 +33,7 @@
 - A tile that the field's edge cuts short averages only the squares that it has.
 - The camera takes no pictures while the drone climbs or sinks.
 - A trainee who is enrolled late finds the field as if they had done nothing so far. So does one who is removed and enrolled again, but if they flew that day, they wait for the next.
+- A flight that an older release had already deleted, with its season, doesn't use up the day.
 - An instructor may enroll themselves. Enrolling needs no consent, but a trainee may leave.
 - Deleting an account deletes its seasons, and the farms that it teaches on. A farm keeps the id of a member who flew today until the day ends.
 - A stranger gets 404 for a farm, and so does a classmate for another's season.
