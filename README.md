@@ -49,7 +49,8 @@ curl -s $farm/trainees/me/debrief -H "$ann"
 Each square has a level from 0 to 9 for dry ground, and another for weeds. Each trainee has their
 own copy of the field.
 
-**A day** goes in this order, and lasts until the instructor ends it.
+**A day** is a turn that the whole class shares. It lasts until the instructor ends it, and goes in
+this order.
 1. That day's patches break out.
 2. Each trainee may fly once, and may change their marks as often as they like.
 3. Each mark clears its kind of trouble from its square, and costs 5 points whether or not it hits.
@@ -92,7 +93,8 @@ The picture has dry ground in amber and weeds in purple, each as strong as its l
 both is split, with the dry ground above and the weeds below.
 
 **A trainee's debrief** has three parts.
-- `saved_percent` is 100 × (score − untended crop) ÷ (full crop − untended crop).
+- `saved_percent` is 100 × (score − untended crop) ÷ (full crop − untended crop), rounded down, so
+  -6.2 is -7. It's null if the untended crop is full.
 - `flights` has each `day` that was flown. `flown` is the real flight, and `low`, `medium` and `high`
   are trials: the same waypoints, all at that height, in that day's wind, over the trainee's field as
   it really was that day. A trial turns back early if it has to, and affects no later day. `best`
@@ -116,9 +118,11 @@ Each flight and trial has its `path`, `joules_used`, `squares_seen` and four cou
 and `saved_percent`, and the `days`, with their `day` and `wind`. Each also has `best`, which counts
 how many of its flights had `low`, `medium` or `high` as their best. NOTES.md has the finer rules.
 
-**Equal scores** are listed by name, ignoring capitals, and an accented letter comes just after its
-plain one. Đ, Ħ, Ł, Ø and Ŧ count as accented forms of D, H, L, O and T. Other letters that Unicode
-doesn't split into a letter and an accent don't count as accented, so Æ and Þ come after Z.
+**Equal scores** are listed by name, going by the first letter that differs and ignoring capitals. An
+accented letter comes just after its plain one, so Ezra comes before Émile, and O’Brien before Ólafur.
+That holds in other scripts too, where Й is an accented И. Đ, Ħ, Ł, Ø and Ŧ count as accented forms of
+D, H, L, O and T. Other letters that Unicode doesn't split into a letter and an accent don't count as
+accented, so Æ and Þ come after Z.
 
 ## Routes
 
