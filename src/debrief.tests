@@ -1,18 +1,14 @@
 import random
-import ./field { Level, Radius, Trouble }
-import ./flight { Battery, Waypoint, Wind }
+import ./flight { Battery, Waypoint }
 import ./model { Model }
+import ./samples { add_mark, calm, dry_mark, outbreak, weeds_mark }
 
 const calm_strip = Setup {
   grid: Grid { width: 12, height: 4 },
   launch: Square { x: 0, y: 0 },
   days: 3,
-  winds: [Wind { east: 0, south: 0 }],
+  winds: [calm],
   battery: Battery { joules: 9_000, reserve: 0 },
-}
-
-fn weeds(day: Day, x: Int, level: Level, radius: Radius = 0) -> Outbreak {
-  Outbreak { day, patch: Patch { trouble: :weeds, x, y: 0, radius, level } }
 }
 
 // Flies east to `x` each day.
@@ -23,15 +19,14 @@ fn daily_flights(x: Int) -> Logbook {
   logbook
 }
 
-fn Logbook.mark(edit self, day: Day, trouble: Trouble, x: Int) {
-  @marks.get_or_insert(day, Set()).add(Mark { trouble, x, y: 0 })
-}
-
 test "days before an outbreak don't count, but a neighbor's trouble on its squares does" {
   var logbook = daily_flights(2)
-  logbook.mark(1, :weeds, x: 2)
-  logbook.mark(3, :weeds, x: 2)
-  outbreaks: Outbreaks = [weeds(day: 2, x: 2, level: 0), weeds(day: 1, x: 2, level: 9, radius: 1)]
+  add_mark(edit logbook, day: 1, weeds_mark(2, 0))
+  add_mark(edit logbook, day: 3, weeds_mark(2, 0))
+  outbreaks: Outbreaks = [
+    outbreak(:weeds, 2, 0, level: 0, day: 2),
+    outbreak(:weeds, 2, 0, level: 9, radius: 1),
+  ]
   [late, early] = Debrief.of(logbook, calm_strip, outbreaks).outbreaks else panic("there are two")
   expect late.spotted_on.flown == 2 and late.treated_on == 3
   expect early.spotted_on.flown == 1 and early.treated_on == 1
@@ -39,17 +34,20 @@ test "days before an outbreak don't count, but a neighbor's trouble on its squar
 
 test "trouble that has spread past an outbreak's radius doesn't count for it" {
   var logbook = daily_flights(3)
-  logbook.mark(2, :weeds, x: 4)
-  debrief = Debrief.of(logbook, calm_strip, [weeds(day: 1, x: 5, level: 9)])
+  add_mark(edit logbook, day: 2, weeds_mark(4, 0))
+  debrief = Debrief.of(logbook, calm_strip, [outbreak(:weeds, 5, 0, level: 9)])
   expect debrief.flights[1].flown.spotted == 1
   expect debrief.outbreaks[0].spotted_on.flown is none and debrief.outbreaks[0].treated_on is none
 }
 
 test "a false alarm spots nothing, and a wasted mark treats nothing" {
   var logbook = daily_flights(0)
-  logbook.mark(3, :weeds, x: 3)
-  logbook.mark(3, :dry, x: 2)
-  outbreaks: Outbreaks = [weeds(day: 3, x: 3, level: 0), weeds(day: 3, x: 2, level: 9)]
+  add_mark(edit logbook, day: 3, weeds_mark(3, 0))
+  add_mark(edit logbook, day: 3, dry_mark(2, 0))
+  outbreaks: Outbreaks = [
+    outbreak(:weeds, 3, 0, level: 0, day: 3),
+    outbreak(:weeds, 2, 0, level: 9, day: 3),
+  ]
   debrief = Debrief.of(logbook, calm_strip, outbreaks)
   expect debrief.outbreaks.map(it => it.spotted_on.high) == [none, 3]
   expect debrief.outbreaks.all(it => it.treated_on is none)

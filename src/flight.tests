@@ -1,4 +1,4 @@
-const calm = Wind { east: 0, south: 0 }
+import ./samples { calm }
 
 fn conditions(
   wind: Wind,

@@ -6,11 +6,12 @@ import server/access_test { Customer }
 import server/request_search
 import server/scenarios { kill, start, Reply, TestClient, anonymous, as_user, day, wait }
 import server/two_worlds
-import ./field { Level, Mark, Patch, Radius, Trouble }
-import ./flight { Height, Wind }
+import ./field { Mark }
+import ./flight { Height }
 import ./grid { Grid, Square }
 import ./model { Model }
-import ./season { Logbook, Outbreak, Outbreaks, Setup }
+import ./samples { calm, dry_mark, outbreak, weeds_mark }
+import ./season { Logbook, Outbreaks, Setup }
 
 with scenarios
 
@@ -150,17 +151,13 @@ test "an instructor enrolls members by name, once each, until the season is over
   })
 }
 
-fn patch_at_center(trouble: Trouble, radius: Radius, level: Level) -> Outbreak {
-  Outbreak { patch: Patch { trouble, x: 3, y: 3, radius, level } }
-}
-
 // One day on 8 × 8 squares, with no wind.
-fn calm_farm(outbreaks: Outbreaks = [patch_at_center(:weeds, radius: 2, level: 9)]) -> Text {
+fn calm_farm(outbreaks: Outbreaks = [outbreak(:weeds, 3, 3, level: 9, radius: 2)]) -> Text {
   setup = Setup {
     grid: Grid { width: 8, height: 8 },
     launch: Square { x: 0, y: 0 },
     days: 1,
-    winds: [Wind { east: 0, south: 0 }],
+    winds: [calm],
   }
 
   farm_body(setup, outbreaks)
@@ -483,15 +480,12 @@ test "whatever fails, a trainee never gets readings from two flights in one day"
   })
 }
 
-fn weeds_at(x: Int, y: Int) -> Mark { Mark { trouble: :weeds, x, y } }
-fn dry_at(x: Int, y: Int) -> Mark { Mark { trouble: :dry, x, y } }
-
 fn put_marks(trainee: TestClient, farm: Str, on_day: Int, marks: List<Mark>) -> Reply {
   trainee.put("{farm}/days/{on_day}/marks", json.object().put("marks", marks).finish())
 }
 
 fn spray(trainee: TestClient, farm: Str, on_day: Int, squares: [(Int, Int)]) -> Reply {
-  put_marks(trainee, farm, on_day, squares.map(((x, y)) => weeds_at(x, y)))
+  put_marks(trainee, farm, on_day, squares.map(((x, y)) => weeds_mark(x, y)))
 }
 
 test "a trainee's last marks of the day are treated, in their own field only" {
@@ -542,7 +536,7 @@ test "a trainee is warned of marks that their flight shows to be wasted, and sti
     (ida, ann, bo) = (sign_up("ida"), sign_up("ann"), sign_up("bo"))
     farm = create_farm(ida, warned_farm)
     for name in ["ann", "bo"] { _ = enroll(ida, farm, name) }
-    (hit, beside, wrong_kind) = (weeds_at(3, 1), weeds_at(4, 1), dry_at(3, 1))
+    (hit, beside, wrong_kind) = (weeds_mark(3, 1), weeds_mark(4, 1), dry_mark(3, 1))
 
     for trainee in [ann, bo] {
       expect fly(trainee, farm, 1, x: 6, y: 0, "low").status() == 201
@@ -554,8 +548,8 @@ test "a trainee is warned of marks that their flight shows to be wasted, and sti
     expect_marked(put_marks(bo, farm, 1, [beside]), [beside], warnings: [beside])
     expect_marked(put_marks(bo, farm, 1, []), [], warnings: [])
 
-    off_field = put_marks(ann, farm, 1, [weeds_at(8, 0)])
-    too_many = put_marks(ann, farm, 1, List.filled_by(5, x => dry_at(x, 0)))
+    off_field = put_marks(ann, farm, 1, [weeds_mark(8, 0)])
+    too_many = put_marks(ann, farm, 1, List.filled_by(5, x => dry_mark(x, 0)))
     expect is_refusal(off_field, 400, "off_field") and not off_field.contains("warnings")
     expect is_refusal(too_many, 422, "too_many_marks") and not too_many.contains("warnings")
     expect ann.get("{farm}/trainees/me").json_at("treatments.0.marks") == json.encode(kept)
@@ -566,7 +560,7 @@ test "a trainee is warned of marks that their flight shows to be wasted, and sti
       expect fly(trainee, farm, 2, x: 6, y: 0, "low").status() == 201
     }
 
-    again: List<Mark> = [hit, beside, dry_at(5, 0)]
+    again: List<Mark> = [hit, beside, dry_mark(5, 0)]
     expect_marked(put_marks(ann, farm, 2, again), again, warnings: [hit, beside])
     expect_marked(put_marks(bo, farm, 2, again), again, warnings: [])
     end_days(ida, farm, [2])
@@ -581,11 +575,11 @@ test "a trainee is warned of marks that their flight shows to be wasted, and sti
 
 test "a wasted mark gets no warning until today's flight has shown its square" {
   with_class((ida, ann, farm) => {
-    marks: List<Mark> = [dry_at(10, 1), dry_at(11, 1)]  // The second is just out of view.
+    marks: List<Mark> = [dry_mark(10, 1), dry_mark(11, 1)]  // The second is just out of view.
     for on_day in [1, 2] {
       expect_marked(put_marks(ann, farm, on_day, marks), marks, warnings: [])
       expect fly(ann, farm, on_day, x: 9, y: 1, "low").status() == 201
-      expect_marked(put_marks(ann, farm, on_day, marks), marks, warnings: [dry_at(10, 1)])
+      expect_marked(put_marks(ann, farm, on_day, marks), marks, warnings: [dry_mark(10, 1)])
       end_days(ida, farm, [on_day])
     }
   })
@@ -601,20 +595,20 @@ test "warnings don't pick out the clean squares of a coarse reading, or take a 0
     // The dry ground at (5, 0) is too faint to show.
     report = fly(ann, farm, 2, x: 6, y: 0, each("medium", "high"))
     expect report.text_at("maps.dry.0") == "........"
-    marks: List<Mark> = [dry_at(5, 0), dry_at(4, 0), weeds_at(3, 1), weeds_at(2, 0)]
+    marks: List<Mark> = [dry_mark(5, 0), dry_mark(4, 0), weeds_mark(3, 1), weeds_mark(2, 0)]
     expect_marked(put_marks(ann, farm, 2, marks), marks, warnings: [])
   })
 }
 
 test "when lists of marks race a flight, each is judged by itself, before the flight or after it" {
   with_class((_, ann, farm) => {
-    lists: List<List<Mark>> = [[weeds_at(10, 1), weeds_at(9, 1)], [dry_at(10, 1)]]
+    lists: List<List<Mark>> = [[weeds_mark(10, 1), weeds_mark(9, 1)], [dry_mark(10, 1)]]
     replies = simulate(only: [], () => tasks.map_index(3, i => {
       if i < 2 { put_marks(ann, farm, 1, lists[i]) } else { fly(ann, farm, 1, x: 9, y: 1, "low") }
     }))
 
     expect replies[2].status() == 201
-    for i, wasted in [weeds_at(9, 1), dry_at(10, 1)] {
+    for i, wasted in [weeds_mark(9, 1), dry_mark(10, 1)] {
       is_after_flight = replies[i].int_at("warnings.size") > 0
       expect_marked(replies[i], lists[i], if is_after_flight { [wasted] } else { [] })
     }
@@ -889,10 +883,10 @@ test "the harvest is drawn beside each day, but not before the season is over" {
 }
 
 test "the day's map changes with a patch that lies within one of the other kind" {
-  weeds = patch_at_center(:weeds, radius: 2, level: 9)
+  weeds = outbreak(:weeds, 3, 3, level: 9, radius: 2)
   farms: List<(Outbreaks, Int, Int)> = [
-    ([weeds, patch_at_center(:dry, radius: 1, level: 9)], 6_238, 18),
-    ([weeds, patch_at_center(:dry, radius: 1, level: 2)], 6_273, 18),
+    ([weeds, outbreak(:dry, 3, 3, level: 9, radius: 1)], 6_238, 18),
+    ([weeds, outbreak(:dry, 3, 3, level: 2, radius: 1)], 6_273, 18),
     ([weeds], 6_283, 13),
   ]
 
@@ -931,7 +925,7 @@ const debriefed_farm = `{"name":"Heights",`
   + `{"day":2,"patch":{"trouble":"dry","x":3,"y":1,"radius":0,"level":1}}]}`
 
 fn water(trainee: TestClient, farm: Str, on_day: Int, x: Int, y: Int) -> Reply {
-  put_marks(trainee, farm, on_day, [dry_at(x, y)])
+  put_marks(trainee, farm, on_day, [dry_mark(x, y)])
 }
 
 data Class { ida: TestClient, ann: TestClient, bo: TestClient, cy: TestClient, farm: Text }
@@ -1189,20 +1183,18 @@ test "no route tells a trainee about a patch that's out of view" {
   })
 }
 
-fn bad_spot(on_day: Int, trouble: Trouble, x: Int, y: Int) -> Text {
-  json.encode(Outbreak { day: on_day, patch: Patch { trouble, x, y, radius: 0, level: 9 } })
-}
-
 test "no route tells a trainee about patches just out of view, or about a classmate's day" {
   set_time_limit(15m)
   hidden = [
-    bad_spot(1, :dry, 11, 1),    // just east of the low flight's view
-    bad_spot(1, :weeds, 6, 3),   // just south of it
-    bad_spot(2, :dry, 7, 1),     // beneath it, a day later
-    bad_spot(2, :dry, 4, 8),     // just east of the medium flight's view
-    bad_spot(2, :weeds, 1, 12),  // just south of it
-    bad_spot(3, :weeds, 1, 1),   // on the launch point, tomorrow
-  ].join(",")
+    outbreak(:dry, 11, 1, level: 9, day: 1),    // just east of the low flight's view
+    outbreak(:weeds, 6, 3, level: 9, day: 1),   // just south of it
+    outbreak(:dry, 7, 1, level: 9, day: 2),     // beneath it, a day later
+    outbreak(:dry, 4, 8, level: 9, day: 2),     // just east of the medium flight's view
+    outbreak(:weeds, 1, 12, level: 9, day: 2),  // just south of it
+    outbreak(:weeds, 1, 1, level: 9, day: 3),   // on the launch point, tomorrow
+  ]
+    .map(it => json.encode(it))
+    .join(",")
   worse_farm = small_farm.replace(`"outbreaks":[`, `"outbreaks":[` + hidden + ",")
   two_worlds.run(with_server, worlds => {
     // Ida is the classmate too. Every name and id is tried in every part of each path, and a third

@@ -1,22 +1,21 @@
-import ./field { Level, Mark, Patch, Radius, Trouble }
+import ./field { Trouble }
 import ./flight { Waypoint }
 import ./model { Model }
-import ./season { Logbook, Outbreak }
+import ./samples { outbreak, weeds_mark }
+import ./season { Logbook }
 
 const launch = Square { x: 0, y: 0 }
-
-fn worst_at(trouble: Trouble, x: Int, y: Int) -> Outbreak {
-  Outbreak { patch: Patch { trouble, x, y, radius: 0, level: 9 } }
-}
 
 // The drone sees the four northwest squares. It finds the weeds, and misses the dry ground.
 fn sample_day() -> Frame {
   setup = Setup { grid: Grid { width: 6, height: 4 }, launch, days: 1 }
   var logbook = Logbook {}
   logbook.flights[1] = [Waypoint { x: 0, y: 0, height: :low }]
-  logbook.marks[1] =
-    Set.of([Mark { trouble: :weeds, x: 1, y: 0 }, Mark { trouble: :weeds, x: 4, y: 3 }])
-  replay.frames(logbook, setup, [worst_at(:weeds, 1, 0), worst_at(:dry, 4, 3)])[0]
+  logbook.marks[1] = Set.of([weeds_mark(1, 0), weeds_mark(4, 3)])
+  replay.frames(logbook, setup, [
+    outbreak(:weeds, 1, 0, level: 9),
+    outbreak(:dry, 4, 3, level: 9),
+  ])[0]
 }
 
 test "a day's panel shades what was out of view, and keeps missed trouble bright" {
@@ -113,17 +112,13 @@ test "each day's map shows each kind of trouble on each square, at its own level
   }
 }
 
-fn at_center(trouble: Trouble, radius: Radius, level: Level) -> Outbreak {
-  Outbreak { patch: Patch { trouble, x: 3, y: 3, radius, level } }
-}
-
 test "a patch within one of the other kind shows both on its five squares, at any two levels" {
   (outer, inner) = each((Trouble.weeds, Trouble.dry), (Trouble.dry, Trouble.weeds))
   (outer_level, inner_level) = (each(1..=9), each(1..=9))
   setup = Setup { grid: Grid { width: 8, height: 8 }, launch, days: 1 }
   frames = replay.frames(Logbook {}, setup, [
-    at_center(outer, radius: 2, outer_level),
-    at_center(inner, radius: 1, inner_level),
+    outbreak(outer, 3, 3, outer_level, radius: 2),
+    outbreak(inner, 3, 3, inner_level, radius: 1),
   ])
 
   painted = rectangles(day_panel(frames[0], launch))

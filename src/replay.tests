@@ -1,20 +1,19 @@
-import ./field { Patch }
 import ./grid { Grid }
 import ./model { Model }
-import ./season { Outbreak }
-
-fn weeds_at(x: Int, level: Level) -> Outbreak {
-  Outbreak { patch: Patch { trouble: :weeds, x, y: 0, radius: 0, level } }
-}
+import ./samples { outbreak, weeds_mark }
 
 // On the first day, the drone rises high over the launch point and sees the eight western columns.
 fn sample_days() -> List<ReplayDay> {
   setup = Setup { grid: Grid { width: 12, height: 4 }, launch: Square { x: 0, y: 0 }, days: 2 }
   var logbook = Logbook {}
   logbook.flights[1] = [Waypoint { x: 0, y: 0, height: :high }]
-  logbook.marks[1] =
-    Set.of([Mark { trouble: :weeds, x: 0, y: 0 }, Mark { trouble: :weeds, x: 1, y: 0 }])
-  outbreaks: Outbreaks = [weeds_at(0, 2), weeds_at(2, 8), weeds_at(5, 1), weeds_at(10, 1)]
+  logbook.marks[1] = Set.of([weeds_mark(0, 0), weeds_mark(1, 0)])
+  outbreaks: Outbreaks = [
+    outbreak(:weeds, 0, 0, level: 2),
+    outbreak(:weeds, 2, 0, level: 8),
+    outbreak(:weeds, 5, 0, level: 1),
+    outbreak(:weeds, 10, 0, level: 1),
+  ]
   frames(logbook, setup, outbreaks).map(frame => frame.summary())
 }
 

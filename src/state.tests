@@ -1,13 +1,12 @@
 // These tests break each rule in `State.rules` on purpose. The routes never do, so nothing else
 // would notice if a rule were weakened or removed.
-import ./field { Mark, Patch }
+import ./field { Mark }
 import ./flight { FlightPath, Waypoint }
 import ./grid { Grid, Square }
-import ./season { Outbreak }
+import ./samples { dry_mark, outbreak }
 
 fn seeding(farm_id: Str, day: Day) -> Private<Seeding> {
-  patch = Patch { trouble: :weeds, x: 3, y: 3, radius: 0, level: 1 }
-  Private(farm_id, Seeding { outbreaks: [Outbreak { day, patch }] })
+  Private(farm_id, Seeding { outbreaks: [outbreak(:weeds, 3, 3, level: 1, day: day)] })
 }
 
 fn State.add_farm(edit self, id: Str, instructor: Str) {
@@ -33,9 +32,7 @@ fn State.fly_ann(edit self, day: Day, path: FlightPath) {
 
 fn low_to(x: Int) -> FlightPath { [Waypoint { x, y: 0, height: :low }] }
 
-fn marks(count: Size) -> Set<Mark> {
-  Set.of(List.filled_by(count, x => Mark { trouble: :dry, x, y: 0 }))
-}
+fn marks(count: Size) -> Set<Mark> { Set.of(List.filled_by(count, x => dry_mark(x, 0))) }
 
 // Ida teaches Ann on the farm "f", where it's day 2. Ann flew and marked on day 1. Cy flew today,
 // and then left.

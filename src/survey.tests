@@ -1,12 +1,13 @@
 import ./field { Patch }
-import ./flight { Battery, Height, Wind }
+import ./flight { Battery, Height }
 import ./grid { Grid }
+import ./samples { calm }
 
 const strip = Conditions {
   grid: Grid { width: 12, height: 4 },
   launch: Square { x: 0, y: 0 },
   battery: Battery { joules: 5_000, reserve: 0 },
-  wind: Wind { east: 0, south: 0 },
+  wind: calm,
 }
 
 // There's trouble on the northern row, and both kinds are at its western end.

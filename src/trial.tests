@@ -1,7 +1,8 @@
 import ./flight { Battery, Charge, Wind }
 import ./grid { Grid, Square }
+import ./samples { calm }
 
-fn with_joules(joules: Charge, wind: Wind = Wind { east: 0, south: 0 }) -> Conditions {
+fn with_joules(joules: Charge, wind: Wind = calm) -> Conditions {
   Conditions {
     grid: Grid { width: 64, height: 64 },
     launch: Square { x: 0, y: 0 },
