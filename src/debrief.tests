@@ -1,4 +1,5 @@
 import random
+import ./drawn { draw_tight_season }
 import ./flight { Battery, Waypoint }
 import ./model { Model }
 import ./samples { add_mark, calm, dry_mark, outbreak, weeds_mark }
@@ -78,10 +79,7 @@ type FewDays = Int where 1 <= it <= 8
 test "a drawn season's debrief agrees with the model" (seed: u32, days: FewDays) {
   set_time_limit(5m)
   var rng = random.new(seed)
-  var setup = model.draw_setup(edit rng, days)
-  var logbook = model.draw_logbook(edit rng, setup)
-  model.tighten(edit rng, edit setup, edit logbook)
-  outbreaks = model.draw_outbreaks(edit rng, setup)
+  (logbook, setup, outbreaks) = draw_tight_season(edit rng, days)
 
   expected = Model(logbook, setup, outbreaks).debrief()
   expect Debrief.of(logbook, setup, outbreaks) == expected

@@ -1,3 +1,4 @@
+import ./drawn { draw_season }
 import ./field { Level, Mark, Trouble }
 import ./model { Model }
 import ./samples { add_mark, dry_mark, outbreak, weeds_mark }
@@ -48,7 +49,7 @@ test "one more treatment never lowers any square's crop" (events: List<Event>, l
 }
 
 test "a drawn season's harvest agrees with the model, square by square" (seed: u32, days: Day) {
-  (logbook, setup, outbreaks) = model.draw_season(seed, days)
+  (logbook, setup, outbreaks) = draw_season(seed, days)
   expected = Model(logbook, setup, outbreaks)
   expect Harvest.of(logbook, setup, outbreaks) == expected.harvest()
   expect crop_rows(logbook, setup, outbreaks) == List.filled_by(

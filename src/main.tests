@@ -6,6 +6,7 @@ import server/access_test { Customer }
 import server/request_search
 import server/scenarios { kill, start, Reply, TestClient, anonymous, as_user, day, wait }
 import server/two_worlds
+import ./drawn { draw_farm, draw_logbook, draw_tight_season }
 import ./field { Mark }
 import ./flight { Height }
 import ./grid { Grid, Square }
@@ -682,12 +683,6 @@ test "the harvest comes when the season is over, and rewards an early treatment"
   })
 }
 
-fn draw_farm(edit rng: random.Rng) -> (Setup, Outbreaks) {
-  var setup = model.draw_setup(edit rng, days: 4)
-  setup.battery.joules = 100_000  // This is enough for any drawn path.
-  (setup, model.draw_outbreaks(edit rng, setup))
-}
-
 fn farm_body(setup: Setup, outbreaks: Outbreaks) -> Text {
   json.object().put("name", "Drawn").put("setup", setup).put("outbreaks", outbreaks).finish()
 }
@@ -717,8 +712,8 @@ fn play_day(trainee: TestClient, farm: Str, on_day: Int, logbook: Logbook, expec
 test "two trainees who play a drawn season side by side each get what the model says" (seed: u32) {
   set_time_limit(5m)
   var rng = random.new(seed)
-  (setup, outbreaks) = draw_farm(edit rng)
-  logbooks = List.filled_by(2, _ => model.draw_logbook(edit rng, setup))
+  (setup, outbreaks) = draw_farm(edit rng, days: 4)
+  logbooks = List.filled_by(2, _ => draw_logbook(edit rng, setup))
   models = logbooks.map(logbook => Model(logbook, setup, outbreaks))
   days = [1, 2, 3, 4]
 
@@ -1089,10 +1084,7 @@ test "a farm with no trainees has each day and its wind in the class's debrief" 
 test "each trial that takes off can really be flown that day, and gives the same" (seed: u32) {
   set_time_limit(5m)
   var rng = random.new(seed)
-  var setup = model.draw_setup(edit rng, days: 4)
-  var logbook = model.draw_logbook(edit rng, setup)
-  model.tighten(edit rng, edit setup, edit logbook)
-  outbreaks = model.draw_outbreaks(edit rng, setup)
+  (logbook, setup, outbreaks) = draw_tight_season(edit rng, days: 4)
   expected = Model(logbook, setup, outbreaks)
   height = Height.all[rng.below(3)]
 
@@ -1229,8 +1221,8 @@ fn expect_same(first: Reply, second: Reply) {
 test "whatever a classmate flies or marks, a trainee gets the same replies all season" (seed: u32) {
   set_time_limit(5m)
   var rng = random.new(seed)
-  (setup, outbreaks) = draw_farm(edit rng)
-  (anns, bos) = (model.draw_logbook(edit rng, setup), model.draw_logbook(edit rng, setup))
+  (setup, outbreaks) = draw_farm(edit rng, days: 4)
+  (anns, bos) = (draw_logbook(edit rng, setup), draw_logbook(edit rng, setup))
   with_server(() => {
     (ida, ann, bo) = (sign_up("ida"), sign_up("ann"), sign_up("bo"))
 

@@ -1,11 +1,10 @@
 // A slow, plain version of the game, written from README.md. It uses the program's records but none
 // of its functions or figures, so that one slip can't change both.
-import random { Rng }
 import ./camera { Reading }
 import ./debrief { Debrief, FlightDebrief, OutbreakDebrief, SpottedOn }
-import ./field { Maps, Mark, Patch, Trouble }
-import ./flight { Battery, Height, Waypoint, Wind }
-import ./grid { Grid, Square }
+import ./field { Maps, Mark, Trouble }
+import ./flight { Height, Waypoint, Wind }
+import ./grid { Grid }
 import ./harvest { Harvest }
 import ./replay { ReplayDay, Tally }
 import ./season { Logbook, Outbreak, Outbreaks, Setup }
@@ -267,7 +266,7 @@ fn cruise(from: Waypoint, to: Waypoint, wind: Wind) -> Int {
 
 fn wind_on(setup: Setup, day: Int) -> Wind { setup.winds[(day - 1) % setup.winds.size] }
 
-fn cost(setup: Setup, day: Int, path: List<Waypoint>) -> Int {
+pub fn cost(setup: Setup, day: Int, path: List<Waypoint>) -> Int {
   var joules = 0, meters = 0
   for (from, to) in legs(setup, path) {
     joules += 20 * max(figures_of(to.height).0 - meters, 0) + cruise(from, to, wind_on(setup, day))
@@ -277,7 +276,7 @@ fn cost(setup: Setup, day: Int, path: List<Waypoint>) -> Int {
   joules
 }
 
-fn is_accepted(setup: Setup, day: Int, path: List<Waypoint>) -> Bool {
+pub fn is_accepted(setup: Setup, day: Int, path: List<Waypoint>) -> Bool {
   setup.battery.joules - cost(setup, day, path) >= setup.battery.reserve
 }
 
@@ -400,68 +399,4 @@ pub fn Model.debrief(self) -> Debrief {
     flights: @logbook.flights.keys().sorted().map(day => @flight_debrief(day)),
     outbreaks: @outbreaks.map(outbreak => @outbreak_debrief(outbreak)),
   }
-}
-
-// The rest draws seasons. Fields are small, so that patches, flights and marks often overlap.
-
-pub fn draw_setup(edit rng: Rng, days: Int) -> Setup {
-  grid = Grid { width: 4 + rng.below(14), height: 4 + rng.below(14) }
-  Setup { grid, launch: draw_square(edit rng, grid), days }
-}
-
-fn draw_square(edit rng: Rng, grid: Grid) -> Square {
-  Square { x: rng.below(grid.width), y: rng.below(grid.height) }
-}
-
-// They aren't in order of their days.
-pub fn draw_outbreaks(edit rng: Rng, setup: Setup) -> Outbreaks {
-  List.filled_by(1 + rng.below(6), _ => {
-    Square { x, y } = draw_square(edit rng, setup.grid)
-    patch = Patch {
-      trouble: Trouble.all[rng.below(2)],
-      x,
-      y,
-      radius: rng.below(1 + rng.below(9)),
-      level: rng.below(10),
-    }
-
-    Outbreak { day: 1 + rng.below(setup.days), patch }
-  })
-}
-
-pub fn draw_logbook(edit rng: Rng, setup: Setup) -> Logbook {
-  var logbook = Logbook {}
-  for day in 1..=setup.days {
-    if rng.below(4) > 0 {
-      logbook.flights[day] = List.filled_by(1 + rng.below(4), _ => {
-        Square { x, y } = draw_square(edit rng, setup.grid)
-        Waypoint { x, y, height: Height.all[rng.below(3)] }
-      })
-    }
-
-    if rng.below(4) > 0 {
-      logbook.marks[day] = Set.of(List.filled_by(rng.below(setup.treatments_per_day + 1), _ => {
-        Square { x, y } = draw_square(edit rng, setup.grid)
-        Mark { trouble: Trouble.all[rng.below(2)], x, y }
-      }))
-    }
-  }
-
-  logbook
-}
-
-pub fn draw_season(seed: u32, days: Int) -> (Logbook, Setup, Outbreaks) {
-  var rng = random.new(seed)
-  setup = draw_setup(edit rng, days)
-  (draw_logbook(edit rng, setup), setup, draw_outbreaks(edit rng, setup))
-}
-
-// Gives the setup new winds, and a battery that's just enough for one of the flights, so that
-// trials often turn back. The flights that would then be refused are taken out.
-pub fn tighten(edit rng: Rng, edit setup: Setup, edit logbook: Logbook) {
-  setup.winds = List.filled_by(3, _ => Wind { east: rng.below(15) - 7, south: rng.below(15) - 7 })
-  costs = logbook.flights.map((day, path) => cost(setup, day, path))
-  reserve = rng.below(1_000)
-  setup.battery = Battery { joules: reserve + (rng.choice(costs) else return), reserve }
-  logbook.flights.retain((day, path) => is_accepted(setup, day, path))
 }

@@ -1,3 +1,4 @@
+import ./drawn { draw_season }
 import ./field { Trouble }
 import ./flight { Waypoint }
 import ./model { Model }
@@ -99,7 +100,7 @@ fn colors_for(dry: Int, weeds: Int, was_seen: Bool) -> List<Text> {
 }
 
 test "each day's map shows each kind of trouble on each square, at its own level" (seed: u32) {
-  (logbook, setup, outbreaks) = model.draw_season(seed, days: 4)
+  (logbook, setup, outbreaks) = draw_season(seed, days: 4)
   expected = Model(logbook, setup, outbreaks)
   for frame in replay.frames(logbook, setup, outbreaks) {
     painted = rectangles(day_panel(frame, setup.launch))

@@ -1,3 +1,4 @@
+import ./drawn { draw_season }
 import ./grid { Grid }
 import ./model { Model }
 import ./samples { outbreak, weeds_mark }
@@ -32,7 +33,7 @@ test "on a day without a flight, all the trouble is unseen" {
 }
 
 test "a drawn season's replay agrees with the model, day by day" (seed: u32, days: Day) {
-  (logbook, setup, outbreaks) = model.draw_season(seed, days)
+  (logbook, setup, outbreaks) = draw_season(seed, days)
   (played, expected) = (frames(logbook, setup, outbreaks), Model(logbook, setup, outbreaks))
   expect played.size == days
   for i, frame in played { expect frame.summary() == expected.replay(i + 1) }
