@@ -18,19 +18,22 @@ with scenarios
 
 fn with_server(scenario: fn()) { scenarios.run(main, scenario) }
 
+const usual_password = "a long password"
+
+fn credentials(name: Str, password: Str = usual_password) -> Text {
+  json.object().put("name", name).put("password", password).finish()
+}
+
+fn try_sign_up(name: Str) -> Reply { anonymous().post("/join", credentials(name)) }
+
 fn sign_up(name: Str) -> TestClient {
-  as_user(name).with_login(anonymous().post("/join", "name={name}&password={name}+password", :form))
+  reply = try_sign_up(name)
+  expect reply.status() == 200
+  as_user(name).with_login(reply)
 }
 
-fn log_in(name: Str) -> TestClient {
-  as_user(name)
-    .with_login(anonymous().post("/login", "name={name}&password={name}+password", :form))
-}
-
-// Unlike `sign_up`, this takes a name that a form would have to escape, and may be refused.
-fn join_as(name: Str) -> Reply {
-  login = json.object().put("name", name).put("password", "a long password").finish()
-  anonymous().post("/join", login)
+fn log_in(name: Str, password: Str = usual_password) -> TestClient {
+  as_user(name).with_login(anonymous().post("/login", credentials(name, password)))
 }
 
 fn is_refusal(reply: Reply, status: Int, code: Str) -> Bool {
@@ -167,7 +170,7 @@ fn calm_farm(outbreaks: Outbreaks = [outbreak(:weeds, 3, 3, level: 9, radius: 2)
 test "a member who signs up with an email address can be enrolled by it, and can play" {
   with_server(() => {
     (ida, ann) = (sign_up("ida"), sign_up("ann"))
-    addressed = as_user("addressed").with_login(join_as("ann@example.com"))
+    addressed = sign_up("ann@example.com")
     farm = create_farm(ida, calm_farm())
 
     enrolled = try_enroll(ida, farm, "ANN@Example.com")
@@ -183,7 +186,7 @@ test "members who already have an @ in their names can be enrolled" {
   with_server(() => {
     ida = sign_up("ida")
     names = ["J@ne", "ann@", "Ann @ North"]
-    for name in names { expect join_as(name).status() == 200 }
+    for name in names { _ = sign_up(name) }
     start([])
 
     farm = create_farm(ida, calm_farm())
@@ -220,7 +223,7 @@ test "any name that sign-up accepts enrolls that member, and nobody else" (seed:
         parts.map(((small, capital)) => if rng.below(2) == 0 { small } else { capital }).join("")
       })
 
-      reply = join_as(spellings[0])
+      reply = try_sign_up(spellings[0])
       if reply.status() == 200 { joined.push((reply.text_at("id"), spellings[1])) }
     }
 
@@ -327,7 +330,8 @@ fn after_an_upgrade(scenario: fn(Class)) {
   scenarios.run(main, autostart: false, () => {
     for (name, contents) in old_data { scenarios.write_file("data/{name}", contents) }
     start([])
-    (ida, ann, bo, cy) = (log_in("ida"), log_in("ann"), log_in("bo"), log_in("cy"))
+    [ida, ann, bo, cy] = ["ida", "ann", "bo", "cy"].map(name => log_in(name, "{name} password"))
+      else panic("there are four")
     scenario(Class { ida, ann, bo, cy, farm: farms_listed(ida.get("/farms"))[0] })
   })
 }
@@ -752,36 +756,32 @@ fn names_in(reply: Reply) -> List<Text> {
   List.filled_by(reply.int_at("trainees.size"), i => reply.text_at("trainees.{i}.name"))
 }
 
-test "the standings go by score, and equal scores are listed by name" {
-  with_class((ida, _, farm) => {
-    // Neither the order of signing up nor its reverse is the order of the names.
-    for name in ["dee", "bo", "zed", "cy"] {
+// Enrolls some names, in order, for a season in which only `winner` treats anything. The standings
+// and the class's debrief both have to list them as `listed`.
+fn expect_order(enrolled: Str, listed: Str, winner: Str = "") {
+  with_server(() => {
+    ida = sign_up("ida")
+    farm = create_farm(ida)
+    for name in enrolled.words() {
       trainee = sign_up(name)
       _ = enroll(ida, farm, name)
-      if name == "zed" { expect spray(trainee, farm, 1, [(10, 1)]).status() == 200 }
+      if name == winner { expect spray(trainee, farm, 1, [(10, 1)]).status() == 200 }
     }
 
     end_days(ida, farm, [1, 2, 3])
-    standings = ida.get("{farm}/standings")
-    expect List.filled_by(5, i => standings.text_at("trainees.{i}.name"))
-      == ["zed", "ann", "bo", "cy", "dee"]
-    expect names_in(ida.get("{farm}/debrief")) == names_in(standings)
+    for page in ["standings", "debrief"] {
+      expect names_in(ida.get("{farm}/{page}")).join(" ") == listed
+    }
   })
 }
 
-test "equal scores go by the letters of a name, with or without capitals and accents" {
-  with_class((ida, _, farm) => {
-    for name in ["Zed", "Émile", "cy", "Bo"] {
-      expect join_as(name).status() == 200
-      _ = enroll(ida, farm, name)
-    }
+test "the standings go by score, and equal scores are listed by name" {
+  // Neither the order of signing up nor its reverse is the order of the names.
+  expect_order("ann dee bo zed cy", listed: "zed ann bo cy dee", winner: "zed")
+}
 
-    end_days(ida, farm, [1, 2, 3])
-    standings = ida.get("{farm}/standings")
-    expect List.filled_by(5, i => standings.text_at("trainees.{i}.name"))
-      == ["ann", "Bo", "cy", "Émile", "Zed"]
-    expect names_in(ida.get("{farm}/debrief")) == names_in(standings)
-  })
+test "equal scores go by the letters of a name, with or without capitals and accents" {
+  expect_order("ann Zed Émile cy Bo", listed: "ann Bo cy Émile Zed")
 }
 
 test "on equal scores, a letter with a stroke comes just after its plain one" {
@@ -792,19 +792,7 @@ test "on equal scores, a letter with a stroke comes just after its plain one" {
     ("Þóra Ægir Zoe Ðór Øystein Adam", "Adam Øystein Zoe Ægir Ðór Þóra"),
   )
 
-  with_server(() => {
-    ida = sign_up("ida")
-    farm = create_farm(ida, calm_farm())
-    for name in enrolled.words() {
-      expect join_as(name).status() == 200
-      _ = enroll(ida, farm, name)
-    }
-
-    end_days(ida, farm, [1])
-    for page in ["standings", "debrief"] {
-      expect names_in(ida.get("{farm}/{page}")).join(" ") == listed
-    }
-  })
+  expect_order(enrolled, listed)
 }
 
 test "a trainee who is enrolled late, or again, finds the field as if they had done nothing" {
@@ -906,7 +894,7 @@ test "the day's map changes with a patch that lies within one of the other kind"
 test "a trainee's name can't break the picture" {
   with_class((ida, _, farm) => {
     name = "<b>\u{fffe}\u{ffff}"
-    expect join_as(name).status() == 200
+    _ = sign_up(name)
     season = enroll(ida, farm, name)
     end_days(ida, farm, [1, 2, 3])
     expect ida.get("{season}/harvest.svg").body.contains(">&lt;b&gt;\u{fffd}\u{fffd}: ")
@@ -1256,6 +1244,17 @@ test "whatever a classmate flies or marks, a trainee gets the same replies all s
   })
 }
 
+test "a member can join and log in with a form, as well as with JSON" {
+  with_server(() => {
+    for path in ["/join", "/login"] {
+      reply = anonymous().post(path, "name=ann&password=a+long+password", :form)
+      expect as_user("ann").with_login(reply).get("/farms").status() == 200
+    }
+
+    expect log_in("ann").get("/farms").status() == 200
+  })
+}
+
 test "logging out ends that token for good, and no other" {
   with_class((_, ann, farm) => {
     elsewhere = log_in("ann")
@@ -1284,7 +1283,7 @@ test "an old session needs the password to delete the account" {
     ann = sign_up("ann")
     wait(day)
     expect ann.delete("/me").status() == 403
-    expect ann.call("DELETE", "/me", `{"password":"ann password"}`).status() == 204
+    expect ann.call("DELETE", "/me", `{"password":"a long password"}`).status() == 204
   })
 }
 
