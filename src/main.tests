@@ -1,5 +1,5 @@
 // These tests run the real server on a simulated network, disk and clock.
-import json
+import json { Json }
 import random
 import tasks
 import server/access_test { Customer }
@@ -8,7 +8,7 @@ import server/scenarios { kill, start, Reply, TestClient, anonymous, as_user, da
 import server/two_worlds
 import ./drawn { draw_farm, draw_logbook, draw_tight_season }
 import ./field { Mark }
-import ./flight { Height }
+import ./flight { Battery, Height, Wind }
 import ./grid { Grid, Square }
 import ./model { Model }
 import ./samples { calm, dry_mark, outbreak, weeds_mark }
@@ -40,32 +40,75 @@ fn is_refusal(reply: Reply, status: Int, code: Str) -> Bool {
   reply.status() == status and reply.text_at("error") == code
 }
 
-// Three days, of which the second is windy. There are weeds at (10, 1), and dry ground comes later.
-const small_farm = `{"name":"Home",`
-  + `"setup":{"grid":{"width":24,"height":16},"launch":{"x":1,"y":1},"days":3,`
-  + `"winds":[{"east":0,"south":0},{"east":6,"south":0}],`
-  + `"battery":{"joules":5000,"reserve":1000},"treatments_per_day":3},`
-  + `"outbreaks":[{"patch":{"trouble":"weeds","x":10,"y":1,"radius":0,"level":3}},`
-  + `{"day":2,"patch":{"trouble":"dry","x":20,"y":12,"radius":0,"level":2}}]}`
+// What an instructor sends to create a farm.
+data NewFarm is Json { name: Text, setup: Setup, outbreaks: Outbreaks }
+
+// Three days, of which the second is windy.
+const small_farm = NewFarm {
+  name: "Home",
+  setup: Setup {
+    grid: Grid { width: 24, height: 16 },
+    launch: Square { x: 1, y: 1 },
+    days: 3,
+    winds: [calm, Wind { east: 6, south: 0 }],
+    battery: Battery { joules: 5_000, reserve: 1_000 },
+    treatments_per_day: 3,
+  },
+  outbreaks: [outbreak(:weeds, 10, 1, level: 3), outbreak(:dry, 20, 12, level: 2, day: 2)],
+}
+
+// One day on 8 × 8 squares, with no wind and the default battery.
+const calm_farm = NewFarm {
+  name: "Calm",
+  setup: Setup {
+    grid: Grid { width: 8, height: 8 },
+    launch: Square { x: 0, y: 0 },
+    days: 1,
+    winds: [calm],
+  },
+  outbreaks: [outbreak(:weeds, 3, 1, level: 3)],
+}
+
+fn try_create_farm(instructor: TestClient, farm: NewFarm = small_farm) -> Reply {
+  instructor.post("/farms", json.encode(farm))
+}
 
 // Returns the farm's path.
-fn create_farm(instructor: TestClient, body: Str = small_farm) -> Text {
-  id = instructor.post("/farms", body).text_at("id")
-  "/farms/{id}"
+fn create_farm(instructor: TestClient, farm: NewFarm = small_farm) -> Text {
+  "/farms/" + try_create_farm(instructor, farm).text_at("id")
+}
+
+// The scenes send records, so they wouldn't notice if a field were renamed.
+test "a farm is sent with the fields that README.md gives" {
+  expect json.encode(small_farm)
+    == `{"name":"Home",`
+      + `"setup":{"grid":{"width":24,"height":16},"launch":{"x":1,"y":1},"days":3,`
+      + `"winds":[{"east":0,"south":0},{"east":6,"south":0}],`
+      + `"battery":{"joules":5000,"reserve":1000},"treatments_per_day":3},`
+      + `"outbreaks":[{"day":1,"patch":{"trouble":"weeds","x":10,"y":1,"radius":0,"level":3}},`
+      + `{"day":2,"patch":{"trouble":"dry","x":20,"y":12,"radius":0,"level":2}}]}`
+}
+
+// Returns the small farm's JSON with one number changed, even to one that no record could hold.
+fn small_farm_with(path: Str, number: Int) -> Text {
+  var body = json.parse(json.encode(small_farm)).root().tree()
+  expect body.put_at(path.split('.').list(), :number(json.Number.from_int(number)))
+  body.json()
 }
 
 test "a farm has to make sense" {
   with_server(() => {
     ida = sign_up("ida")
-    for (good, bad) in [
-      (`"launch":{"x":1,`, `"launch":{"x":24,`),
-      (`"x":20`, `"x":24`),
-      (`"day":2`, `"day":4`),
-      (`"reserve":1000`, `"reserve":5000`),
-      (`"east":6`, `"east":8`),
-      (`"width":24`, `"width":65`),
+    for (path, good, bad) in [
+      ("setup.launch.x", 23, 24),
+      ("outbreaks.1.patch.x", 23, 24),
+      ("outbreaks.1.day", 3, 4),
+      ("setup.battery.reserve", 4_999, 5_000),
+      ("setup.winds.1.east", 7, 8),
+      ("setup.grid.width", 64, 65),
     ] {
-      expect ida.post("/farms", small_farm.replace(good, bad)).status() == 400
+      expect ida.post("/farms", small_farm_with(path, good)).status() == 201
+      expect ida.post("/farms", small_farm_with(path, bad)).status() == 400
     }
   })
 }
@@ -74,10 +117,12 @@ test "a setup has the defaults that README.md gives" {
   with_server(() => {
     body = `{"name":"Plain","setup":{"grid":{"width":4,"height":4},"launch":{"x":0,"y":0}},`
       + `"outbreaks":[{"patch":{"trouble":"dry","x":0,"y":0,"radius":0,"level":1}}]}`
-    farm = sign_up("ida").post("/farms", body)
+    ida = sign_up("ida")
+    farm = ida.post("/farms", body)
     expect farm.int_at("setup.days") == 14 and farm.int_at("setup.winds.size") == 7
     expect farm.json_at("setup.battery") == `{"joules":15000,"reserve":3000}`
     expect farm.int_at("setup.treatments_per_day") == 16
+    expect ida.get("/farms/" + farm.text_at("id") + "/outbreaks").int_at("outbreaks.0.day") == 1
   })
 }
 
@@ -85,10 +130,10 @@ test "an instructor's 51st farm is refused until they delete one" {
   with_server(() => {
     ida = sign_up("ida")
     created = List.filled_by(50, _ => create_farm(ida))
-    expect ida.post("/farms", small_farm).status() == 409
+    expect try_create_farm(ida).status() == 409
     expect farms_listed(ida.get("/farms")).sorted() == created.sorted()
-    expect sign_up("jo").post("/farms", small_farm).status() == 201
-    expect ida.delete(created[0]).status() == 204 and ida.post("/farms", small_farm).status() == 201
+    expect try_create_farm(sign_up("jo")).status() == 201
+    expect ida.delete(created[0]).status() == 204 and try_create_farm(ida).status() == 201
   })
 }
 
@@ -127,10 +172,10 @@ fn enroll(instructor: TestClient, farm: Str, name: Str) -> Text {
 }
 
 // Ida is the instructor, and Ann is her trainee.
-fn with_class(scenario: fn(TestClient, TestClient, Str)) {
+fn with_class(new_farm: NewFarm = small_farm, scenario: fn(TestClient, TestClient, Str)) {
   with_server(() => {
     (ida, ann) = (sign_up("ida"), sign_up("ann"))
-    farm = create_farm(ida)
+    farm = create_farm(ida, new_farm)
     _ = enroll(ida, farm, "ann")
     scenario(ida, ann, farm)
   })
@@ -155,23 +200,11 @@ test "an instructor enrolls members by name, once each, until the season is over
   })
 }
 
-// One day on 8 × 8 squares, with no wind.
-fn calm_farm(outbreaks: Outbreaks = [outbreak(:weeds, 3, 3, level: 9, radius: 2)]) -> Text {
-  setup = Setup {
-    grid: Grid { width: 8, height: 8 },
-    launch: Square { x: 0, y: 0 },
-    days: 1,
-    winds: [calm],
-  }
-
-  farm_body(setup, outbreaks)
-}
-
 test "a member who signs up with an email address can be enrolled by it, and can play" {
   with_server(() => {
     (ida, ann) = (sign_up("ida"), sign_up("ann"))
     addressed = sign_up("ann@example.com")
-    farm = create_farm(ida, calm_farm())
+    farm = create_farm(ida, calm_farm)
 
     enrolled = try_enroll(ida, farm, "ANN@Example.com")
     expect enrolled.status() == 201 and enrolled.text_at("name") == "ann@example.com"
@@ -189,7 +222,7 @@ test "members who already have an @ in their names can be enrolled" {
     for name in names { _ = sign_up(name) }
     start([])
 
-    farm = create_farm(ida, calm_farm())
+    farm = create_farm(ida, calm_farm)
     for name in names { expect try_enroll(ida, farm, name).status() == 201 }
   })
 }
@@ -395,7 +428,8 @@ test "however they come and go, a trainee gets just one flight a day on each far
   var rng = random.new(seed)
   with_server(() => {
     (ida, class) = (sign_up("ida"), [sign_up("ann"), sign_up("bo")])
-    farms = List.filled_by(2, _ => create_farm(ida, small_farm.replace(`"days":3`, `"days":30`)))
+    long_farm = NewFarm { ..small_farm, setup: Setup { ..small_farm.setup, days: 30 } }
+    farms = List.filled_by(2, _ => create_farm(ida, long_farm))
     var today = [1, 1], seasons = Map<(Int, Int), Text>(), flown = Set<(Int, Int, Int)>()
     for _ in 0..150 {
       (f, t) = (rng.below(2), rng.below(2))
@@ -530,11 +564,11 @@ fn expect_marked(reply: Reply, marks: List<Mark>, warnings: List<Mark>) {
   expect reply.body == json.object().put("marks", marks).put("warnings", warnings).finish()
 }
 
-const warned_farm = `{"name":"Warnings",`
-  + `"setup":{"grid":{"width":8,"height":8},"launch":{"x":0,"y":0},"days":2,`
-  + `"winds":[{"east":0,"south":0}],"treatments_per_day":4},`
-  + `"outbreaks":[{"patch":{"trouble":"weeds","x":3,"y":1,"radius":0,"level":3}},`
-  + `{"day":2,"patch":{"trouble":"dry","x":5,"y":0,"radius":0,"level":1}}]}`
+const warned_farm = NewFarm {
+  name: "Warnings",
+  setup: Setup { ..calm_farm.setup, days: 2, treatments_per_day: 4 },
+  outbreaks: [outbreak(:weeds, 3, 1, level: 3), outbreak(:dry, 5, 0, level: 1, day: 2)],
+}
 
 test "a trainee is warned of marks that their flight shows to be wasted, and still pays for them" {
   with_server(() => {
@@ -591,10 +625,7 @@ test "a wasted mark gets no warning until today's flight has shown its square" {
 }
 
 test "warnings don't pick out the clean squares of a coarse reading, or take a 0 for clean" {
-  with_server(() => {
-    (ida, ann) = (sign_up("ida"), sign_up("ann"))
-    farm = create_farm(ida, warned_farm)
-    _ = enroll(ida, farm, "ann")
+  with_class(warned_farm, (ida, ann, farm) => {
     end_days(ida, farm, [1])
 
     // The dry ground at (5, 0) is too faint to show.
@@ -687,10 +718,6 @@ test "the harvest comes when the season is over, and rewards an early treatment"
   })
 }
 
-fn farm_body(setup: Setup, outbreaks: Outbreaks) -> Text {
-  json.object().put("name", "Drawn").put("setup", setup).put("outbreaks", outbreaks).finish()
-}
-
 // Sends that day's marks and flight from the logbook, and checks the flight's report. It then sends
 // the marks again, and checks their warnings.
 fn play_day(trainee: TestClient, farm: Str, on_day: Int, logbook: Logbook, expected: Model) {
@@ -724,7 +751,7 @@ test "two trainees who play a drawn season side by side each get what the model 
   with_server(() => {
     (ida, class) = (sign_up("ida"), [sign_up("ann"), sign_up("bo")])
     _ = create_farm(ida)  // Its patches must stay off the other farm.
-    farm = create_farm(ida, farm_body(setup, outbreaks))
+    farm = create_farm(ida, NewFarm { name: "Drawn", setup, outbreaks })
     seasons = class.map(trainee => enroll(ida, farm, trainee.name))
     for on_day in days {
       _ = tasks.map_index(2, i => play_day(class[i], farm, on_day, logbooks[i], models[i]))
@@ -876,7 +903,7 @@ test "the day's map changes with a patch that lies within one of the other kind"
   with_server(() => {
     (ida, _) = (sign_up("ida"), sign_up("ann"))
     maps = farms.map(((outbreaks, score, unseen)) => {
-      farm = create_farm(ida, calm_farm(outbreaks))
+      farm = create_farm(ida, NewFarm { ..calm_farm, outbreaks })
       season = enroll(ida, farm, "ann")
       end_days(ida, farm, [1])
       expect ida.get("{season}/harvest").int_at("harvest.score") == score
@@ -901,11 +928,17 @@ test "a trainee's name can't break the picture" {
   })
 }
 
-const debriefed_farm = `{"name":"Heights",`
-  + `"setup":{"grid":{"width":16,"height":8},"launch":{"x":0,"y":0},"days":3,`
-  + `"winds":[{"east":0,"south":0}],"battery":{"joules":5000,"reserve":1000}},`
-  + `"outbreaks":[{"patch":{"trouble":"weeds","x":13,"y":2,"radius":1,"level":4}},`
-  + `{"day":2,"patch":{"trouble":"dry","x":3,"y":1,"radius":0,"level":1}}]}`
+const debriefed_farm = NewFarm {
+  name: "Heights",
+  setup: Setup {
+    grid: Grid { width: 16, height: 8 },
+    launch: Square { x: 0, y: 0 },
+    days: 3,
+    winds: [calm],
+    battery: Battery { joules: 5_000, reserve: 1_000 },
+  },
+  outbreaks: [outbreak(:weeds, 13, 2, level: 4, radius: 1), outbreak(:dry, 3, 1, level: 1, day: 2)],
+}
 
 fn water(trainee: TestClient, farm: Str, on_day: Int, x: Int, y: Int) -> Reply {
   put_marks(trainee, farm, on_day, [dry_mark(x, y)])
@@ -1078,7 +1111,7 @@ test "each trial that takes off can really be flown that day, and gives the same
 
   with_server(() => {
     (ida, ann, bo) = (sign_up("ida"), sign_up("ann"), sign_up("bo"))
-    farm = create_farm(ida, farm_body(setup, outbreaks))
+    farm = create_farm(ida, NewFarm { name: "Drawn", setup, outbreaks })
     for name in ["ann", "bo"] { _ = enroll(ida, farm, name) }
 
     // Bo marks what Ann does, and flies her trials.
@@ -1103,14 +1136,17 @@ test "each trial that takes off can really be flown that day, and gives the same
 
 test "a trial that can't afford its climb stays on the ground, and a clean field has nothing to save" {
   (level, unseen, saved_percent) = each((3, 1, "-167"), (0, 0, "null"))
-  body = `{"name":"Windy",`
-    + `"setup":{"grid":{"width":8,"height":8},"launch":{"x":0,"y":0},"days":1,`
-    + `"winds":[{"east":7,"south":0}],"battery":{"joules":1100,"reserve":200}},`
-    + `"outbreaks":[{"patch":{"trouble":"dry","x":7,"y":7,"radius":0,"level":LEVEL}}]}`
-  with_server(() => {
-    (ida, ann) = (sign_up("ida"), sign_up("ann"))
-    farm = create_farm(ida, body.replace("LEVEL", "{level}"))
-    _ = enroll(ida, farm, "ann")
+  windy_farm = NewFarm {
+    name: "Windy",
+    setup: Setup {
+      ..calm_farm.setup,
+      winds: [Wind { east: 7, south: 0 }],
+      battery: Battery { joules: 1_100, reserve: 200 },
+    },
+    outbreaks: [outbreak(:dry, 7, 7, level)],
+  }
+
+  with_class(windy_farm, (ida, ann, farm) => {
     expect fly(ann, farm, 1, x: 1, y: 0, "low").status() == 201
     expect water(ann, farm, 1, x: 0, y: 0).status() == 200
     end_days(ida, farm, [1])
@@ -1147,13 +1183,15 @@ test "a stranger sees nothing of a farm, even after the harvest" {
 
 test "no route tells a trainee about a patch that's out of view" {
   set_time_limit(10m)
+  var weedier_farm = small_farm
+  weedier_farm.outbreaks[1].patch.trouble = :weeds
   two_worlds.run(with_server, worlds => {
     (ida, ann) = (sign_up("ida"), sign_up("ann"))
     created = worlds.secretly_either(
       owner: ida,
       outsiders: [ann],
-      () => ida.post("/farms", small_farm),
-      () => ida.post("/farms", small_farm.replace(`"dry","x":20,"y":12`, `"weeds","x":20,"y":12`)),
+      () => try_create_farm(ida),
+      () => try_create_farm(ida, weedier_farm),
     )
     farm = "/farms/" + created.text_at("id")
     _ = enroll(ida, farm, "ann")
@@ -1165,7 +1203,7 @@ test "no route tells a trainee about a patch that's out of view" {
 
 test "no route tells a trainee about patches just out of view, or about a classmate's day" {
   set_time_limit(15m)
-  hidden = [
+  hidden: Outbreaks = [
     outbreak(:dry, 11, 1, level: 9, day: 1),    // just east of the low flight's view
     outbreak(:weeds, 6, 3, level: 9, day: 1),   // just south of it
     outbreak(:dry, 7, 1, level: 9, day: 2),     // beneath it, a day later
@@ -1173,9 +1211,7 @@ test "no route tells a trainee about patches just out of view, or about a classm
     outbreak(:weeds, 1, 12, level: 9, day: 2),  // just south of it
     outbreak(:weeds, 1, 1, level: 9, day: 3),   // on the launch point, tomorrow
   ]
-    .map(it => json.encode(it))
-    .join(",")
-  worse_farm = small_farm.replace(`"outbreaks":[`, `"outbreaks":[` + hidden + ",")
+  worse_farm = NewFarm { ..small_farm, outbreaks: hidden + small_farm.outbreaks }
   two_worlds.run(with_server, worlds => {
     // Ida is the classmate too. Every name and id is tried in every part of each path, and a third
     // member makes that more than a simulation can hold.
@@ -1183,9 +1219,9 @@ test "no route tells a trainee about patches just out of view, or about a classm
     created = worlds.secretly_either(
       owner: ida,
       outsiders: [ann],
-      () => ida.post("/farms", small_farm),
+      () => try_create_farm(ida),
       () => {
-        reply = ida.post("/farms", worse_farm)
+        reply = try_create_farm(ida, worse_farm)
         played = "/farms/" + reply.text_at("id")
         _ = enroll(ida, played, "ida")
         expect fly(ida, played, 1, x: 12, y: 7, "high").status() == 201
@@ -1215,8 +1251,8 @@ test "whatever a classmate flies or marks, a trainee gets the same replies all s
     (ida, ann, bo) = (sign_up("ida"), sign_up("ann"), sign_up("bo"))
 
     // The two farms are alike, but Bo only plays on the second.
-    body = farm_body(setup, outbreaks)
-    (idle, busy) = (create_farm(ida, body), create_farm(ida, body))
+    drawn_farm = NewFarm { name: "Drawn", setup, outbreaks }
+    (idle, busy) = (create_farm(ida, drawn_farm), create_farm(ida, drawn_farm))
     for farm in [idle, busy] {
       for name in ["ann", "bo"] { _ = enroll(ida, farm, name) }
     }
@@ -1290,7 +1326,7 @@ test "an old session needs the password to delete the account" {
 // The next two tests find each route by themselves, starting from what this sets up.
 fn set_up_class(name: Str) -> Customer {
   (instructor, trainee, spare) = (sign_up(name), sign_up("{name}-1"), sign_up("{name}-2"))
-  farm = create_farm(instructor, small_farm.replace("Home", name))
+  farm = create_farm(instructor, NewFarm { ..small_farm, name })
   _ = enroll(instructor, farm, "{name}-1")
   spare_season = enroll(instructor, farm, "{name}-2")
   expect trainee.post("{farm}/days/1/quote", plan(9, 1, "low")).status() == 200
@@ -1298,7 +1334,7 @@ fn set_up_class(name: Str) -> Customer {
   expect spray(trainee, farm, 1, [(10, 1)]).status() == 200
   end_days(instructor, farm, [1])
 
-  finished = create_farm(instructor, small_farm.replace("Home", "{name} last year"))
+  finished = create_farm(instructor, NewFarm { ..small_farm, name: "{name} last year" })
   finished_season = enroll(instructor, finished, "{name}-1")
   for i, height in ["medium", "high", "low"] {
     expect fly(trainee, finished, i + 1, x: 9, y: 1, height).status() == 201
