@@ -1,82 +1,27 @@
 // These tests run the real server on a simulated network, disk and clock.
-import json { Json }
+import json
 import random
 import tasks
 import server/access_test { Customer }
 import server/request_search
-import server/scenarios { kill, start, Reply, TestClient, anonymous, as_user, day, wait }
+import server/scenarios { anonymous, as_user, day, kill, Reply, start, TestClient, wait }
 import server/two_worlds
 import ./drawn { draw_farm, draw_logbook, draw_tight_season }
 import ./field { Mark }
 import ./flight { Battery, Height, Wind }
 import ./grid { Grid, Square }
 import ./model { Model }
-import ./samples { calm, dry_mark, outbreak, weeds_mark }
+import ./samples { calm, calm_farm, dry_mark, NewFarm, outbreak, small_farm, weeds_mark }
 import ./season { Logbook, Outbreaks, Setup }
+import ./scenes/steps {
+  best_counts, Class, create_farm, debrief_of, end_days, enroll, expect_marked, farms_listed, fly,
+  id_of, is_refusal, log_in, names_in, plan, put_marks, sign_up, spray, try_create_farm, try_enroll,
+  try_sign_up, water, with_class,
+}
 
 with scenarios
 
-fn with_server(scenario: fn()) { scenarios.run(main, scenario) }
-
-const usual_password = "a long password"
-
-fn credentials(name: Str, password: Str = usual_password) -> Text {
-  json.object().put("name", name).put("password", password).finish()
-}
-
-fn try_sign_up(name: Str) -> Reply { anonymous().post("/join", credentials(name)) }
-
-fn sign_up(name: Str) -> TestClient {
-  reply = try_sign_up(name)
-  expect reply.status() == 200
-  as_user(name).with_login(reply)
-}
-
-fn log_in(name: Str, password: Str = usual_password) -> TestClient {
-  as_user(name).with_login(anonymous().post("/login", credentials(name, password)))
-}
-
-fn is_refusal(reply: Reply, status: Int, code: Str) -> Bool {
-  reply.status() == status and reply.text_at("error") == code
-}
-
-// What an instructor sends to create a farm.
-data NewFarm is Json { name: Text, setup: Setup, outbreaks: Outbreaks }
-
-// Three days, of which the second is windy.
-const small_farm = NewFarm {
-  name: "Home",
-  setup: Setup {
-    grid: Grid { width: 24, height: 16 },
-    launch: Square { x: 1, y: 1 },
-    days: 3,
-    winds: [calm, Wind { east: 6, south: 0 }],
-    battery: Battery { joules: 5_000, reserve: 1_000 },
-    treatments_per_day: 3,
-  },
-  outbreaks: [outbreak(:weeds, 10, 1, level: 3), outbreak(:dry, 20, 12, level: 2, day: 2)],
-}
-
-// One day on 8 × 8 squares, with no wind and the default battery.
-const calm_farm = NewFarm {
-  name: "Calm",
-  setup: Setup {
-    grid: Grid { width: 8, height: 8 },
-    launch: Square { x: 0, y: 0 },
-    days: 1,
-    winds: [calm],
-  },
-  outbreaks: [outbreak(:weeds, 3, 1, level: 3)],
-}
-
-fn try_create_farm(instructor: TestClient, farm: NewFarm = small_farm) -> Reply {
-  instructor.post("/farms", json.encode(farm))
-}
-
-// Returns the farm's path.
-fn create_farm(instructor: TestClient, farm: NewFarm = small_farm) -> Text {
-  "/farms/" + try_create_farm(instructor, farm).text_at("id")
-}
+pub fn with_server(scenario: fn()) { scenarios.run(main, scenario) }
 
 // The scenes send records, so they wouldn't notice if a field were renamed.
 test "a farm is sent with the fields that README.md gives" {
@@ -159,32 +104,6 @@ test "an instructor can review the outbreaks, and delete the farm" {
     expect ida.delete(farm).status() == 204
     expect ida.get(farm).status() == 404
   })
-}
-
-fn try_enroll(instructor: TestClient, farm: Str, name: Str) -> Reply {
-  instructor.post("{farm}/trainees", json.object().put("name", name).finish())
-}
-
-// Returns the path of the trainee's season.
-fn enroll(instructor: TestClient, farm: Str, name: Str) -> Text {
-  id = try_enroll(instructor, farm, name).text_at("id")
-  "{farm}/trainees/{id}"
-}
-
-// Ida is the instructor, and Ann is her trainee.
-fn with_class(new_farm: NewFarm = small_farm, scenario: fn(TestClient, TestClient, Str)) {
-  with_server(() => {
-    (ida, ann) = (sign_up("ida"), sign_up("ann"))
-    farm = create_farm(ida, new_farm)
-    _ = enroll(ida, farm, "ann")
-    scenario(ida, ann, farm)
-  })
-}
-
-fn end_days(instructor: TestClient, farm: Str, days: [Int]) {
-  for number in days {
-    expect instructor.post("{farm}/days/{number}/end", "").status() == 200
-  }
 }
 
 test "an instructor enrolls members by name, once each, until the season is over" {
@@ -295,15 +214,6 @@ test "a trainee can leave or be removed, but not by a classmate" {
       and ann.delete("{farm}/trainees/me").status() == 204
     expect ann.get(farm).status() == 404 and bo.get(farm).status() == 404
   })
-}
-
-fn plan(x: Int, y: Int, height: Str) -> Text {
-  waypoint = json.object().put("x", x).put("y", y).put("height", height).finish()
-  "\{\"path\":[{waypoint}]}"
-}
-
-fn fly(trainee: TestClient, farm: Str, on_day: Int, x: Int, y: Int, height: Str) -> Reply {
-  trainee.post("{farm}/days/{on_day}/flight", plan(x, y, height))
 }
 
 test "a flight reports its battery use and what it saw, and the trouble grows overnight" {
@@ -519,14 +429,6 @@ test "whatever fails, a trainee never gets readings from two flights in one day"
   })
 }
 
-fn put_marks(trainee: TestClient, farm: Str, on_day: Int, marks: List<Mark>) -> Reply {
-  trainee.put("{farm}/days/{on_day}/marks", json.object().put("marks", marks).finish())
-}
-
-fn spray(trainee: TestClient, farm: Str, on_day: Int, squares: [(Int, Int)]) -> Reply {
-  put_marks(trainee, farm, on_day, squares.map(((x, y)) => weeds_mark(x, y)))
-}
-
 test "a trainee's last marks of the day are treated, in their own field only" {
   with_class((ida, ann, farm) => {
     bo = sign_up("bo")
@@ -557,11 +459,6 @@ test "watering and spraying one square are two treatments" {
     end_days(ida, farm, [1, 2, 3])
     expect ann.get("{farm}/trainees/me/harvest").int_at("harvest.treatments") == 2
   })
-}
-
-fn expect_marked(reply: Reply, marks: List<Mark>, warnings: List<Mark>) {
-  expect reply.status() == 200
-  expect reply.body == json.object().put("marks", marks).put("warnings", warnings).finish()
 }
 
 const warned_farm = NewFarm {
@@ -779,10 +676,6 @@ test "two trainees who play a drawn season side by side each get what the model 
   })
 }
 
-fn names_in(reply: Reply) -> List<Text> {
-  List.filled_by(reply.int_at("trainees.size"), i => reply.text_at("trainees.{i}.name"))
-}
-
 // Enrolls some names, in order, for a season in which only `winner` treats anything. The standings
 // and the class's debrief both have to list them as `listed`.
 fn expect_order(enrolled: Str, listed: Str, winner: Str = "") {
@@ -847,10 +740,6 @@ test "a trainee who is enrolled late, or again, finds the field as if they had d
       expect trainee.get("{farm}/trainees/me/harvest").body == harvest.body
     }
   })
-}
-
-fn farms_listed(page: Reply) -> List<Text> {
-  List.filled_by(page.int_at("farms.size"), i => "/farms/" + page.text_at("farms.{i}.id"))
 }
 
 test "enrollments come in pages of 50, which list each of the trainee's farms once" {
@@ -940,12 +829,6 @@ const debriefed_farm = NewFarm {
   outbreaks: [outbreak(:weeds, 13, 2, level: 4, radius: 1), outbreak(:dry, 3, 1, level: 1, day: 2)],
 }
 
-fn water(trainee: TestClient, farm: Str, on_day: Int, x: Int, y: Int) -> Reply {
-  put_marks(trainee, farm, on_day, [dry_mark(x, y)])
-}
-
-data Class { ida: TestClient, ann: TestClient, bo: TestClient, cy: TestClient, farm: Text }
-
 // Plays three days, and leaves the last for the scenario to end. Cy does nothing.
 fn on_the_last_day(scenario: fn(Class)) {
   with_server(() => {
@@ -966,12 +849,6 @@ fn on_the_last_day(scenario: fn(Class)) {
     scenario(Class { ida, ann, bo, cy, farm })
   })
 }
-
-fn id_of(trainee: TestClient, farm: Str) -> Text {
-  trainee.get("{farm}/trainees/me").text_at("trainee.id")
-}
-
-fn debrief_of(trainee: TestClient, farm: Str) -> Reply { trainee.get("{farm}/trainees/me/debrief") }
 
 // Returns the path, and then the joules, the squares seen and the four counts.
 fn row(debrief: Reply, at: Str) -> Text {
@@ -1058,13 +935,6 @@ test "the class's debrief comes with the harvest, to the instructor alone" {
     end_days(ida, farm, [3])
     expect is_refusal(ann.get(path), 403, "not_instructor") and eve.get(path).status() == 404
     expect ida.get(path).status() == 200
-  })
-}
-
-// Returns the low, medium and high counts of each item in the list.
-fn best_counts(reply: Reply, list: Str) -> List<List<Int>> {
-  List.filled_by(reply.int_at("{list}.size"), i => {
-    ["low", "medium", "high"].map(height => reply.int_at("{list}.{i}.best.{height}"))
   })
 }
 
@@ -1165,8 +1035,7 @@ test "a stranger sees nothing of a farm, even after the harvest" {
   with_class((ida, ann, farm) => {
     expect fly(ann, farm, 1, x: 9, y: 1, "medium").status() == 201
     end_days(ida, farm, [1, 2, 3])
-    ann_id = ann.get("{farm}/trainees/me").text_at("trainee.id")
-    season = "{farm}/trainees/{ann_id}"
+    season = "{farm}/trainees/{id_of(ann, farm)}"
     eve = sign_up("eve")
     expect eve.get("/enrollments").int_at("farms.size") == 0
     for path in [
@@ -1258,7 +1127,7 @@ test "whatever a classmate flies or marks, a trainee gets the same replies all s
     }
 
     var paths: List<Text> = ["outbreaks", "trainees", "standings", "debrief"]
-    for who in ["me", bo.get("{busy}/trainees/me").text_at("trainee.id")] {
+    for who in ["me", id_of(bo, busy)] {
       for page in ["", "/harvest", "/harvest.svg", "/debrief"] {
         paths.push("trainees/{who}{page}")
       }
