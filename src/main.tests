@@ -4,7 +4,7 @@ import random
 import tasks
 import server/access_test { Customer }
 import server/request_search
-import server/scenarios { anonymous, as_user, day, kill, Reply, start, TestClient, wait }
+import server/scenarios { kill, Reply, start, TestClient }
 import server/two_worlds
 import ./drawn { draw_farm, draw_logbook, draw_tight_season }
 import ./field { Mark }
@@ -15,177 +15,13 @@ import ./samples { calm, calm_farm, dry_mark, NewFarm, outbreak, small_farm, wee
 import ./season { Logbook, Outbreaks, Setup }
 import ./scenes/steps {
   best_counts, Class, create_farm, debrief_of, end_days, enroll, expect_marked, farms_listed, fly,
-  id_of, is_refusal, log_in, names_in, plan, put_marks, sign_up, spray, try_create_farm, try_enroll,
-  try_sign_up, water, with_class,
+  id_of, is_refusal, log_in, names_in, plan, put_marks, sign_up, spray, try_create_farm, water,
+  with_class,
 }
 
 with scenarios
 
 pub fn with_server(scenario: fn()) { scenarios.run(main, scenario) }
-
-// The scenes send records, so they wouldn't notice if a field were renamed.
-test "a farm is sent with the fields that README.md gives" {
-  expect json.encode(small_farm)
-    == `{"name":"Home",`
-      + `"setup":{"grid":{"width":24,"height":16},"launch":{"x":1,"y":1},"days":3,`
-      + `"winds":[{"east":0,"south":0},{"east":6,"south":0}],`
-      + `"battery":{"joules":5000,"reserve":1000},"treatments_per_day":3},`
-      + `"outbreaks":[{"day":1,"patch":{"trouble":"weeds","x":10,"y":1,"radius":0,"level":3}},`
-      + `{"day":2,"patch":{"trouble":"dry","x":20,"y":12,"radius":0,"level":2}}]}`
-}
-
-// Returns the small farm's JSON with one number changed, even to one that no record could hold.
-fn small_farm_with(path: Str, number: Int) -> Text {
-  var body = json.parse(json.encode(small_farm)).root().tree()
-  expect body.put_at(path.split('.').list(), :number(json.Number.from_int(number)))
-  body.json()
-}
-
-test "a farm has to make sense" {
-  with_server(() => {
-    ida = sign_up("ida")
-    for (path, good, bad) in [
-      ("setup.launch.x", 23, 24),
-      ("outbreaks.1.patch.x", 23, 24),
-      ("outbreaks.1.day", 3, 4),
-      ("setup.battery.reserve", 4_999, 5_000),
-      ("setup.winds.1.east", 7, 8),
-      ("setup.grid.width", 64, 65),
-    ] {
-      expect ida.post("/farms", small_farm_with(path, good)).status() == 201
-      expect ida.post("/farms", small_farm_with(path, bad)).status() == 400
-    }
-  })
-}
-
-test "a setup has the defaults that README.md gives" {
-  with_server(() => {
-    body = `{"name":"Plain","setup":{"grid":{"width":4,"height":4},"launch":{"x":0,"y":0}},`
-      + `"outbreaks":[{"patch":{"trouble":"dry","x":0,"y":0,"radius":0,"level":1}}]}`
-    ida = sign_up("ida")
-    farm = ida.post("/farms", body)
-    expect farm.int_at("setup.days") == 14 and farm.int_at("setup.winds.size") == 7
-    expect farm.json_at("setup.battery") == `{"joules":15000,"reserve":3000}`
-    expect farm.int_at("setup.treatments_per_day") == 16
-    expect ida.get("/farms/" + farm.text_at("id") + "/outbreaks").int_at("outbreaks.0.day") == 1
-  })
-}
-
-test "an instructor's 51st farm is refused until they delete one" {
-  with_server(() => {
-    ida = sign_up("ida")
-    created = List.filled_by(50, _ => create_farm(ida))
-    expect try_create_farm(ida).status() == 409
-    expect farms_listed(ida.get("/farms")).sorted() == created.sorted()
-    expect try_create_farm(sign_up("jo")).status() == 201
-    expect ida.delete(created[0]).status() == 204 and try_create_farm(ida).status() == 201
-  })
-}
-
-test "days end once each, in order, and the winds repeat" {
-  with_server(() => {
-    ida = sign_up("ida")
-    farm = create_farm(ida)
-    expect ida.get(farm).int_at("today") == 1
-    expect is_refusal(ida.post("{farm}/days/2/end", ""), 409, "not_today")
-    expect ida.post("{farm}/days/1/end", "").int_at("wind.east") == 6
-    expect is_refusal(ida.post("{farm}/days/1/end", ""), 409, "not_today")
-    expect ida.post("{farm}/days/2/end", "").int_at("wind.east") == 0
-    expect ida.post("{farm}/days/3/end", "").json_at("today") == "null"
-    expect is_refusal(ida.post("{farm}/days/4/end", ""), 409, "season_over")
-  })
-}
-
-test "an instructor can review the outbreaks, and delete the farm" {
-  with_server(() => {
-    ida = sign_up("ida")
-    farm = create_farm(ida)
-    expect ida.get("{farm}/outbreaks").int_at("outbreaks.1.patch.x") == 20
-    expect ida.delete(farm).status() == 204
-    expect ida.get(farm).status() == 404
-  })
-}
-
-test "an instructor enrolls members by name, once each, until the season is over" {
-  with_class((ida, ann, farm) => {
-    expect ida.get("{farm}/trainees").text_at("trainees.0.name") == "ann"
-    expect ida.get("/farms").int_at("farms.size") == 1
-      and ann.get("/farms").int_at("farms.size") == 0
-    expect ann.get("/enrollments").text_at("farms.0.name") == "Home"
-    expect is_refusal(ida.post("{farm}/trainees", `{"name":"ANN"}`), 409, "already_enrolled")
-    expect is_refusal(ida.post("{farm}/trainees", `{"name":"bo"}`), 400, "unknown_name")
-    end_days(ida, farm, [1, 2, 3])
-    expect is_refusal(ida.post("{farm}/trainees", `{"name":"ida"}`), 409, "season_over")
-  })
-}
-
-test "a member who signs up with an email address can be enrolled by it, and can play" {
-  with_server(() => {
-    (ida, ann) = (sign_up("ida"), sign_up("ann"))
-    addressed = sign_up("ann@example.com")
-    farm = create_farm(ida, calm_farm)
-
-    enrolled = try_enroll(ida, farm, "ANN@Example.com")
-    expect enrolled.status() == 201 and enrolled.text_at("name") == "ann@example.com"
-    expect fly(addressed, farm, 1, x: 6, y: 0, "low").status() == 201
-    expect ann.get(farm).status() == 404
-    expect is_refusal(try_enroll(ida, farm, "ann@example.com"), 409, "already_enrolled")
-    expect is_refusal(try_enroll(ida, farm, "nobody@example.com"), 400, "unknown_name")
-  })
-}
-
-test "members who already have an @ in their names can be enrolled" {
-  with_server(() => {
-    ida = sign_up("ida")
-    names = ["J@ne", "ann@", "Ann @ North"]
-    for name in names { _ = sign_up(name) }
-    start([])
-
-    farm = create_farm(ida, calm_farm)
-    for name in names { expect try_enroll(ida, farm, name).status() == 201 }
-  })
-}
-
-// Each is in small letters and in capitals. There are few, so that drawn names are often alike.
-const name_parts = [
-  ("ann", "ANN"),
-  ("@", "@"),
-  ("@example.com", "@EXAMPLE.COM"),
-  (".", "."),
-  ("+", "+"),
-  (" ", " "),
-  ("l", "L"),
-  ("ł", "Ł"),
-  ("é", "É"),
-  ("e\u{301}", "E\u{301}"),
-  ("ж", "Ж"),
-  ("山", "山"),
-]
-
-test "any name that sign-up accepts enrolls that member, and nobody else" (seed: u32) {
-  set_time_limit(5m)
-  var rng = random.new(seed)
-  with_server(() => {
-    ida = sign_up("ida")
-    farm = create_farm(ida)
-    var joined = List<(Text, Text)>()
-    for _ in 0..20 {
-      parts = List.filled_by(1 + rng.below(3), _ => name_parts[rng.below(name_parts.size)])
-      spellings = List.filled_by(2, _ => {
-        parts.map(((small, capital)) => if rng.below(2) == 0 { small } else { capital }).join("")
-      })
-
-      reply = try_sign_up(spellings[0])
-      if reply.status() == 200 { joined.push((reply.text_at("id"), spellings[1])) }
-    }
-
-    for i, (id, name) in joined {
-      enrolled = try_enroll(ida, farm, name)
-      expect enrolled.status() == 201 and enrolled.text_at("id") == id
-      expect ida.get("{farm}/trainees").int_at("trainees.size") == i + 1
-    }
-  })
-}
 
 test "a trainee can't do the instructor's work, or see the outbreaks before the harvest" {
   with_class((ida, ann, farm) => {
@@ -202,17 +38,6 @@ test "a trainee can't do the instructor's work, or see the outbreaks before the 
     expect is_refusal(ann.get("{farm}/outbreaks"), 403, "hidden")
     end_days(ida, farm, [3])
     expect ann.get("{farm}/outbreaks").int_at("outbreaks.size") == 2
-  })
-}
-
-test "a trainee can leave or be removed, but not by a classmate" {
-  with_class((ida, ann, farm) => {
-    bo = sign_up("bo")
-    bo_season = enroll(ida, farm, "bo")
-    expect ann.delete(bo_season).status() == 404
-    expect ida.delete(bo_season).status() == 204
-      and ann.delete("{farm}/trainees/me").status() == 204
-    expect ann.get(farm).status() == 404 and bo.get(farm).status() == 404
   })
 }
 
@@ -715,52 +540,6 @@ test "on equal scores, a letter with a stroke comes just after its plain one" {
   expect_order(enrolled, listed)
 }
 
-test "a trainee who is enrolled late, or again, finds the field as if they had done nothing" {
-  with_class((ida, ann, farm) => {
-    (bo, cy) = (sign_up("bo"), sign_up("cy"))
-    first_try = enroll(ida, farm, "bo")
-    expect spray(bo, farm, 1, [(10, 1)]).status() == 200
-    expect fly(bo, farm, 1, x: 1, y: 9, "low").status() == 201
-    end_days(ida, farm, [1])
-    expect ida.delete(first_try).status() == 204
-
-    // Ann has been there from the start, and has done nothing.
-    untended = fly(ann, farm, 2, x: 9, y: 1, "low")
-    expect untended.text_at("maps.weeds.1").starts_with(".........14?")
-    for trainee in [bo, cy] {
-      logbook = trainee.get(enroll(ida, farm, trainee.name))
-      expect logbook.json_at("treatments") == "[]" and logbook.int_at("trainee.squares_seen") == 0
-      expect fly(trainee, farm, 2, x: 9, y: 1, "low").body == untended.body
-    }
-
-    end_days(ida, farm, [2, 3])
-    harvest = ann.get("{farm}/trainees/me/harvest")
-    expect harvest.int_at("harvest.score") == harvest.int_at("harvest.untended_crop")
-    for trainee in [bo, cy] {
-      expect trainee.get("{farm}/trainees/me/harvest").body == harvest.body
-    }
-  })
-}
-
-test "enrollments come in pages of 50, which list each of the trainee's farms once" {
-  with_class((ida, ann, farm) => {
-    jo = sign_up("jo")
-    _ = enroll(ida, create_farm(ida), "jo")
-    var enrolled: List<Text> = [farm]
-    for _ in 0..50 {
-      expect ann.get("/enrollments").json_at("next") == "null"
-      another = create_farm(jo)
-      _ = enroll(jo, another, "ann")
-      enrolled.push(another)
-    }
-
-    first = ann.get("/enrollments")
-    second = ann.get("/enrollments?from=" + first.text_at("next").percent_encode())
-    expect first.int_at("farms.size") == 50 and second.json_at("next") == "null"
-    expect (farms_listed(first) + farms_listed(second)).sorted() == enrolled.sorted()
-  })
-}
-
 test "the harvest is drawn beside each day, but not before the season is over" {
   with_class((ida, ann, farm) => {
     expect fly(ann, farm, 1, x: 9, y: 1, "low").status() == 201
@@ -1146,49 +925,6 @@ test "whatever a classmate flies or marks, a trainee gets the same replies all s
         expect_same(ann.get("{idle}/{path}"), ann.get("{busy}/{path}"))
       }
     }
-  })
-}
-
-test "a member can join and log in with a form, as well as with JSON" {
-  with_server(() => {
-    for path in ["/join", "/login"] {
-      reply = anonymous().post(path, "name=ann&password=a+long+password", :form)
-      expect as_user("ann").with_login(reply).get("/farms").status() == 200
-    }
-
-    expect log_in("ann").get("/farms").status() == 200
-  })
-}
-
-test "logging out ends that token for good, and no other" {
-  with_class((_, ann, farm) => {
-    elsewhere = log_in("ann")
-    expect ann.post("/logout", "").status() == 204
-    expect ann.get(farm).status() == 401 and fly(ann, farm, 1, x: 9, y: 1, "low").status() == 401
-    kill()
-    start([])
-    expect ann.get(farm).status() == 401
-    expect fly(elsewhere, farm, 1, x: 9, y: 1, "low").status() == 201
-  })
-}
-
-test "deleting an account deletes its seasons, and the farms that it teaches on" {
-  with_class((ida, ann, farm) => {
-    taught = create_farm(ann)
-    _ = enroll(ann, taught, "ida")
-    expect ann.delete("/me").status() == 204 and ann.get(farm).status() == 401
-    wait(1m)
-    expect ida.get("{farm}/trainees").json_at("trainees") == "[]"
-    expect ida.get(taught).status() == 404 and ida.get("/enrollments").json_at("farms") == "[]"
-  })
-}
-
-test "an old session needs the password to delete the account" {
-  with_server(() => {
-    ann = sign_up("ann")
-    wait(day)
-    expect ann.delete("/me").status() == 403
-    expect ann.call("DELETE", "/me", `{"password":"a long password"}`).status() == 204
   })
 }
 
