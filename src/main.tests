@@ -7,21 +7,22 @@ import server/request_search
 import server/scenarios { kill, Reply, start, TestClient }
 import server/two_worlds
 import ./drawn { draw_farm, draw_logbook, draw_tight_season }
-import ./field { Mark }
 import ./flight { Battery, Height, Wind }
 import ./grid { Grid, Square }
 import ./model { Model }
-import ./samples { calm, calm_farm, dry_mark, NewFarm, outbreak, small_farm, weeds_mark }
+import ./samples { calm, calm_farm, NewFarm, outbreak, small_farm }
 import ./season { Logbook, Outbreaks, Setup }
 import ./scenes/steps {
-  best_counts, Class, create_farm, debrief_of, end_days, enroll, expect_marked, farms_listed, fly,
-  id_of, is_refusal, log_in, names_in, plan, put_marks, sign_up, spray, try_create_farm, water,
-  with_class,
+  best_counts, Class, create_farm, debrief_of, end_days, enroll, expect_marked, fly, id_of,
+  is_refusal, names_in, plan, put_marks, sign_up, spray, try_create_farm, water, with_class,
 }
 
 with scenarios
 
 pub fn with_server(scenario: fn()) { scenarios.run(main, scenario) }
+
+// The scenario has to `start` the server itself.
+pub fn with_stopped_server(scenario: fn()) { scenarios.run(main, autostart: false, scenario) }
 
 test "a trainee can't do the instructor's work, or see the outbreaks before the harvest" {
   with_class((ida, ann, farm) => {
@@ -38,367 +39,6 @@ test "a trainee can't do the instructor's work, or see the outbreaks before the 
     expect is_refusal(ann.get("{farm}/outbreaks"), 403, "hidden")
     end_days(ida, farm, [3])
     expect ann.get("{farm}/outbreaks").int_at("outbreaks.size") == 2
-  })
-}
-
-test "a flight reports its battery use and what it saw, and the trouble grows overnight" {
-  with_class((ida, ann, farm) => {
-    first = fly(ann, farm, 1, x: 9, y: 1, "low")
-    expect first.status() == 201 and first.int_at("squares_seen") == 33
-    expect first.int_at("joules_used") == 3_400 and first.int_at("joules_left") == 1_600
-    expect first.text_at("maps.weeds.1") == "..........3?????????????"
-    expect first.json_at("readings.21") == `{"x":10,"y":1,"side":1,"dry":0,"weeds":3}`
-
-    end_days(ida, farm, [1])
-    expect fly(ann, farm, 2, x: 9, y: 1, "low").text_at("maps.weeds.1")
-      == ".........14?????????????"
-    expect ann.get("{farm}/trainees/me/flights/1").body == first.body
-    expect ann.get("{farm}/trainees/me/flights/3").status() == 404
-  })
-}
-
-test "a refused flight shows nothing, and doesn't use up the day" {
-  with_class((ida, ann, farm) => {
-    // This path lands with exactly the reserve on a calm day.
-    expect ann.post("{farm}/days/1/quote", plan(19, 1, "high")).body
-      == `{"joules_used":4000,"joules_left":1000,"squares_seen":192,"refusal":null}`
-    expect ann.post("{farm}/days/2/quote", plan(19, 1, "high")).text_at("refusal") == "low_battery"
-    expect ann.post("{farm}/days/4/quote", plan(19, 1, "high")).status() == 404
-
-    expect is_refusal(fly(ann, farm, 1, x: 20, y: 1, "high"), 422, "low_battery")
-    expect is_refusal(fly(ann, farm, 1, x: 1, y: 16, "high"), 400, "off_field")
-    expect is_refusal(fly(ann, farm, 2, x: 1, y: 1, "high"), 409, "not_today")
-    expect ann.post("{farm}/days/1/flight", `{"path":[]}`).status() == 400
-    expect ann.get("{farm}/trainees/me/flights/1").status() == 404
-    expect fly(ann, farm, 1, x: 19, y: 1, "high").int_at("joules_left") == 1_000
-
-    end_days(ida, farm, [1])
-    expect is_refusal(fly(ann, farm, 2, x: 19, y: 1, "high"), 422, "low_battery")
-  })
-}
-
-test "a trainee who leaves after flying, and is enrolled again, has still flown today" {
-  with_class((ida, ann, farm) => {
-    expect fly(ann, farm, 1, x: 9, y: 1, "low").status() == 201
-    expect ann.delete("{farm}/trainees/me").status() == 204
-    _ = enroll(ida, farm, "ann")
-    expect is_refusal(fly(ann, farm, 1, x: 1, y: 9, "low"), 409, "already_flown")
-
-    end_days(ida, farm, [1])
-    expect fly(ann, farm, 2, x: 1, y: 9, "low").status() == 201
-  })
-}
-
-// The journal that a scene left on a build of 6947b65, which kept a flight only in its logbook,
-// less its padding. Ida's farm is 8 × 8 and has two days. Ann and Bo have flown on day 1, and Cy is
-// enrolled but hasn't.
-const old_data = embed "../test/saved_by_6947b65/"
-
-fn after_an_upgrade(scenario: fn(Class)) {
-  scenarios.run(main, autostart: false, () => {
-    for (name, contents) in old_data { scenarios.write_file("data/{name}", contents) }
-    start([])
-    [ida, ann, bo, cy] = ["ida", "ann", "bo", "cy"].map(name => log_in(name, "{name} password"))
-      else panic("there are four")
-    scenario(Class { ida, ann, bo, cy, farm: farms_listed(ida.get("/farms"))[0] })
-  })
-}
-
-test "a flight that an older release saved still counts after leaving or being removed" {
-  after_an_upgrade(Class { ida, ann, bo, cy, farm } => {
-    expect is_refusal(fly(ann, farm, 1, x: 0, y: 6, "low"), 409, "already_flown")
-    expect ann.delete("{farm}/trainees/me").status() == 204
-    for trainee in [bo, cy] {
-      expect ida.delete("{farm}/trainees/{id_of(trainee, farm)}").status() == 204
-    }
-
-    if each(false, true) {
-      kill()
-      start([])
-    }
-
-    for name in ["ann", "bo", "cy"] { _ = enroll(ida, farm, name) }
-    for trainee in [ann, bo] {
-      expect is_refusal(fly(trainee, farm, 1, x: 0, y: 6, "low"), 409, "already_flown")
-    }
-
-    expect fly(cy, farm, 1, x: 0, y: 6, "low").status() == 201
-    end_days(ida, farm, [1])
-    for trainee in [ann, bo, cy] {
-      expect fly(trainee, farm, 2, x: 0, y: 6, "low").status() == 201
-    }
-  })
-}
-
-test "an older release's flight doesn't use up the next day, even if leaving races the day's end" {
-  after_an_upgrade(Class { ida, ann, farm, .. } => {
-    replies = simulate(only: [], () => tasks.map_index(2, i => {
-      if i == 0 { ann.delete("{farm}/trainees/me") } else { ida.post("{farm}/days/1/end", "") }
-    }))
-
-    expect replies.map(reply => reply.status()) == [204, 200]
-    _ = enroll(ida, farm, "ann")
-    expect fly(ann, farm, 2, x: 0, y: 6, "low").status() == 201
-  })
-}
-
-type Move = fly | leave | be_removed | be_enrolled | end_day | crash
-
-// Flights and enrollments are listed more often, so that most days have a few of each.
-const moves: List<Move> = [
-  :fly,
-  :fly,
-  :fly,
-  :leave,
-  :be_removed,
-  :be_enrolled,
-  :be_enrolled,
-  :be_enrolled,
-  :end_day,
-  :crash,
-]
-
-test "however they come and go, a trainee gets just one flight a day on each farm" (seed: u32) {
-  set_time_limit(5m)
-  var rng = random.new(seed)
-  with_server(() => {
-    (ida, class) = (sign_up("ida"), [sign_up("ann"), sign_up("bo")])
-    long_farm = NewFarm { ..small_farm, setup: Setup { ..small_farm.setup, days: 30 } }
-    farms = List.filled_by(2, _ => create_farm(ida, long_farm))
-    var today = [1, 1], seasons = Map<(Int, Int), Text>(), flown = Set<(Int, Int, Int)>()
-    for _ in 0..150 {
-      (f, t) = (rng.below(2), rng.below(2))
-      (farm, trainee) = (farms[f], class[t])
-      match moves[rng.below(moves.size)] {
-        :fly => {
-          status = fly(trainee, farm, today[f], x: 9, y: 1, "low").status()
-          expect status
-            == if not seasons.has((f, t)) {
-              404
-            } else if flown.has((f, t, today[f])) {
-              409
-            } else {
-              201
-            }
-
-          if status == 201 { flown.add((f, t, today[f])) }
-        }
-        :leave => if seasons.swap_remove((f, t)) is some(season) {
-          expect trainee.delete(season).status() == 204
-        }
-        :be_removed => if seasons.swap_remove((f, t)) is some(season) {
-          expect ida.delete(season).status() == 204
-        }
-        :be_enrolled => if not seasons.has((f, t)) {
-          seasons[(f, t)] = enroll(ida, farm, trainee.name)
-        }
-        :end_day => if today[f] < 30 {
-          end_days(ida, farm, [today[f]])
-          today[f] += 1
-        }
-        :crash => {
-          kill()
-          start([])
-        }
-      }
-    }
-  })
-}
-
-test "a flight is charged in its own day's wind, on a battery that doesn't carry over" {
-  with_class((ida, ann, farm) => {
-    end_days(ida, farm, [1])
-    expect fly(ann, farm, 2, x: 10, y: 1, "high").status() == 201
-    end_days(ida, farm, [2])
-
-    // The climb, and then 90 m at 18 m/s and 90 m at 6 m/s.
-    report = ann.get("{farm}/trainees/me/flights/2")
-    expect report.int_at("joules_used") == 1_000 + 500 + 1_500
-    expect report.int_at("joules_left") == 2_000
-      and report.json_at("wind") == `{"east":6,"south":0}`
-  })
-}
-
-test "of several flights sent at once, only one is flown" {
-  with_class((_, ann, farm) => {
-    replies = simulate(only: [], () => tasks.map_index(3, x => fly(ann, farm, 1, x, y: 5, "low")))
-    expect replies.count(reply => is_refusal(reply, 409, "already_flown")) == 2
-    saved = ann.get("{farm}/trainees/me/flights/1").body
-    expect replies.count(reply => reply.status() == 201 and reply.body == saved) == 1
-  })
-}
-
-test "a flight that races the end of the day is either flown that day or refused" {
-  with_class((ida, ann, farm) => {
-    replies = simulate(only: [], () => tasks.map_index(2, i => {
-      if i == 0 { fly(ann, farm, 1, x: 9, y: 1, "low") } else { ida.post("{farm}/days/1/end", "") }
-    }))
-
-    was_flown = ann.get("{farm}/trainees/me/flights/1").status() == 200
-    expect replies[0].status() == if was_flown { 201 } else { 409 }
-    expect fly(ann, farm, 2, x: 9, y: 1, "low").status() == 201
-  })
-}
-
-test "whatever fails, a trainee never gets readings from two flights in one day" {
-  with_class((_, ann, farm) => {
-    var replies = simulate(() => tasks.map_index(2, x => fly(ann, farm, 1, x, y: 5, "low")))
-    replies.push(fly(ann, farm, 1, x: 2, y: 5, "low"))
-    kill()
-    start([])
-    saved = ann.get("{farm}/trainees/me/flights/1")
-    expect saved.status() == 200
-    for reply in replies {
-      if reply.end is :status(201) { expect reply.body == saved.body }
-    }
-  })
-}
-
-test "a trainee's last marks of the day are treated, in their own field only" {
-  with_class((ida, ann, farm) => {
-    bo = sign_up("bo")
-    _ = enroll(ida, farm, "bo")
-    expect spray(ann, farm, 1, [(10, 1)]).status() == 200
-    expect spray(bo, farm, 1, [(10, 1)]).status() == 200 and spray(bo, farm, 1, []).status() == 200
-    expect fly(ann, farm, 1, x: 9, y: 1, "low").text_at("maps.weeds.1").starts_with("..........3?")
-
-    end_days(ida, farm, [1])
-    expect fly(ann, farm, 2, x: 9, y: 1, "low").text_at("maps.weeds.1").starts_with("...........?")
-    expect fly(bo, farm, 2, x: 9, y: 1, "low").text_at("maps.weeds.1").starts_with(".........14?")
-  })
-}
-
-test "marks have to be today's, on the field and within the limit, and a repeat counts once" {
-  with_class((_, ann, farm) => {
-    expect spray(ann, farm, 1, [(1, 1), (2, 1), (3, 1), (1, 1)]).int_at("marks.size") == 3
-    expect is_refusal(spray(ann, farm, 1, [(1, 1), (2, 1), (3, 1), (4, 1)]), 422, "too_many_marks")
-    expect is_refusal(spray(ann, farm, 1, [(24, 1)]), 400, "off_field")
-    expect is_refusal(spray(ann, farm, 2, [(1, 1)]), 409, "not_today")
-  })
-}
-
-test "watering and spraying one square are two treatments" {
-  with_class((ida, ann, farm) => {
-    both = `"marks":[{"trouble":"dry","x":1,"y":1},{"trouble":"weeds","x":1,"y":1}]`
-    expect ann.put("{farm}/days/1/marks", "\{{both}}").body == "\{{both},\"warnings\":[]}"
-    end_days(ida, farm, [1, 2, 3])
-    expect ann.get("{farm}/trainees/me/harvest").int_at("harvest.treatments") == 2
-  })
-}
-
-const warned_farm = NewFarm {
-  name: "Warnings",
-  setup: Setup { ..calm_farm.setup, days: 2, treatments_per_day: 4 },
-  outbreaks: [outbreak(:weeds, 3, 1, level: 3), outbreak(:dry, 5, 0, level: 1, day: 2)],
-}
-
-test "a trainee is warned of marks that their flight shows to be wasted, and still pays for them" {
-  with_server(() => {
-    (ida, ann, bo) = (sign_up("ida"), sign_up("ann"), sign_up("bo"))
-    farm = create_farm(ida, warned_farm)
-    for name in ["ann", "bo"] { _ = enroll(ida, farm, name) }
-    (hit, beside, wrong_kind) = (weeds_mark(3, 1), weeds_mark(4, 1), dry_mark(3, 1))
-
-    for trainee in [ann, bo] {
-      expect fly(trainee, farm, 1, x: 6, y: 0, "low").status() == 201
-    }
-
-    expect_marked(put_marks(ann, farm, 1, [hit]), [hit], warnings: [])
-    kept: List<Mark> = [beside, hit, wrong_kind]
-    expect_marked(put_marks(ann, farm, 1, kept + [beside]), kept, warnings: [beside, wrong_kind])
-    expect_marked(put_marks(bo, farm, 1, [beside]), [beside], warnings: [beside])
-    expect_marked(put_marks(bo, farm, 1, []), [], warnings: [])
-
-    off_field = put_marks(ann, farm, 1, [weeds_mark(8, 0)])
-    too_many = put_marks(ann, farm, 1, List.filled_by(5, x => dry_mark(x, 0)))
-    expect is_refusal(off_field, 400, "off_field") and not off_field.contains("warnings")
-    expect is_refusal(too_many, 422, "too_many_marks") and not too_many.contains("warnings")
-    expect ann.get("{farm}/trainees/me").json_at("treatments.0.marks") == json.encode(kept)
-    end_days(ida, farm, [1])
-
-    // Ann cleared her weeds, and Bo's have spread.
-    for trainee in [ann, bo] {
-      expect fly(trainee, farm, 2, x: 6, y: 0, "low").status() == 201
-    }
-
-    again: List<Mark> = [hit, beside, dry_mark(5, 0)]
-    expect_marked(put_marks(ann, farm, 2, again), again, warnings: [hit, beside])
-    expect_marked(put_marks(bo, farm, 2, again), again, warnings: [])
-    end_days(ida, farm, [2])
-
-    for (trainee, figures, wasted) in [(ann, [6_400, 6, 6_370], 2), (bo, [6_394, 3, 6_379], 0)] {
-      reply = trainee.get("{farm}/trainees/me/harvest")
-      expect ["crop", "treatments", "score"].map(key => reply.int_at("harvest.{key}")) == figures
-      expect [0, 1].all(i => reply.int_at("replay.{i}.tally.wasted") == wasted)
-    }
-  })
-}
-
-test "a wasted mark gets no warning until today's flight has shown its square" {
-  with_class((ida, ann, farm) => {
-    marks: List<Mark> = [dry_mark(10, 1), dry_mark(11, 1)]  // The second is just out of view.
-    for on_day in [1, 2] {
-      expect_marked(put_marks(ann, farm, on_day, marks), marks, warnings: [])
-      expect fly(ann, farm, on_day, x: 9, y: 1, "low").status() == 201
-      expect_marked(put_marks(ann, farm, on_day, marks), marks, warnings: [dry_mark(10, 1)])
-      end_days(ida, farm, [on_day])
-    }
-  })
-}
-
-test "warnings don't pick out the clean squares of a coarse reading, or take a 0 for clean" {
-  with_class(warned_farm, (ida, ann, farm) => {
-    end_days(ida, farm, [1])
-
-    // The dry ground at (5, 0) is too faint to show.
-    report = fly(ann, farm, 2, x: 6, y: 0, each("medium", "high"))
-    expect report.text_at("maps.dry.0") == "........"
-    marks: List<Mark> = [dry_mark(5, 0), dry_mark(4, 0), weeds_mark(3, 1), weeds_mark(2, 0)]
-    expect_marked(put_marks(ann, farm, 2, marks), marks, warnings: [])
-  })
-}
-
-test "when lists of marks race a flight, each is judged by itself, before the flight or after it" {
-  with_class((_, ann, farm) => {
-    lists: List<List<Mark>> = [[weeds_mark(10, 1), weeds_mark(9, 1)], [dry_mark(10, 1)]]
-    replies = simulate(only: [], () => tasks.map_index(3, i => {
-      if i < 2 { put_marks(ann, farm, 1, lists[i]) } else { fly(ann, farm, 1, x: 9, y: 1, "low") }
-    }))
-
-    expect replies[2].status() == 201
-    for i, wasted in [weeds_mark(9, 1), dry_mark(10, 1)] {
-      is_after_flight = replies[i].int_at("warnings.size") > 0
-      expect_marked(replies[i], lists[i], if is_after_flight { [wasted] } else { [] })
-    }
-
-    saved = ann.get("{farm}/trainees/me").json_at("treatments.0.marks")
-    expect lists.any(marks => json.encode(marks) == saved)
-  })
-}
-
-test "when a flight, marks and the day's end race, just what was accepted is kept" {
-  with_class((ida, ann, farm) => {
-    replies = simulate(only: [], () => tasks.map_index(3, i => match i {
-      0 => fly(ann, farm, 1, x: 9, y: 1, "low")
-      1 => spray(ann, farm, 1, [(10, 1)])
-      else => ida.post("{farm}/days/1/end", "")
-    }))
-
-    saved = ann.get("{farm}/trainees/me")
-    expect replies[0].status()
-      == if saved.int_at("trainee.days_flown.size") == 1 { 201 } else { 409 }
-    expect replies[1].status() == if saved.int_at("treatments.size") == 1 { 200 } else { 409 }
-    expect replies[2].status() == 200 and ann.get(farm).int_at("today") == 2
-  })
-}
-
-test "a season's coverage counts a square once, however many flights saw it" {
-  with_class((ida, ann, farm) => {
-    expect fly(ann, farm, 1, x: 9, y: 1, "low").int_at("squares_seen") == 33
-    end_days(ida, farm, [1, 2])
-    expect fly(ann, farm, 3, x: 1, y: 1, "high").int_at("squares_seen") == 64
-    expect ann.get("{farm}/trainees/me").int_at("trainee.squares_seen") == 64 + 9
-    expect ida.get("{farm}/trainees").json_at("trainees.0.days_flown") == "[1,3]"
   })
 }
 
