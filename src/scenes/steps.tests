@@ -4,7 +4,9 @@ import json
 import server/scenarios { anonymous, as_user, Reply, TestClient }
 import ../field { Mark }
 import ../main { with_server }
+import ../model { Model }
 import ../samples { dry_mark, NewFarm, small_farm, weeds_mark }
+import ../season { Logbook }
 
 // Members
 
@@ -92,6 +94,28 @@ pub fn spray(trainee: TestClient, farm: Str, on_day: Int, squares: [(Int, Int)])
 
 pub fn water(trainee: TestClient, farm: Str, on_day: Int, x: Int, y: Int) -> Reply {
   put_marks(trainee, farm, on_day, [dry_mark(x, y)])
+}
+
+// Sends that day's marks and flight from the logbook, and checks the flight's report. It then sends
+// the marks again, and checks their warnings.
+pub fn play_day(trainee: TestClient, farm: Str, on_day: Int, logbook: Logbook, expected: Model) {
+  if logbook.marks.get(on_day) is some(marks) {
+    expect_marked(put_marks(trainee, farm, on_day, marks.keys()), marks.keys(), warnings: [])
+  }
+
+  path = logbook.flights.get(on_day) else return
+  body = json.object().put("path", path).finish()
+  quote = trainee.post("{farm}/days/{on_day}/quote", body)
+  report = trainee.post("{farm}/days/{on_day}/flight", body)
+  expect report.json_at("readings") == json.encode(expected.readings(on_day))
+  expect report.json_at("maps") == json.encode(expected.chart(on_day))
+  expect report.int_at("squares_seen") == expected.squares_seen([on_day])
+  for figure in ["joules_used", "joules_left", "squares_seen"] {
+    expect quote.int_at(figure) == report.int_at(figure)
+  }
+
+  marks = logbook.marks.get(on_day)?.keys() else return
+  expect_marked(put_marks(trainee, farm, on_day, marks), marks, expected.warnings(on_day))
 }
 
 pub fn debrief_of(trainee: TestClient, farm: Str) -> Reply {
