@@ -1,8 +1,8 @@
-// Starts the real server for the scenes, and has the tests that find each route by themselves. Each
-// feature's own scenes are in scenes/.
+// Starts the real server for the scenes, and tests it as a whole. The last two tests find each
+// route by themselves. Each feature's own scenes are in scenes/.
 import server/access_test { Customer }
 import server/request_search
-import server/scenarios
+import server/scenarios { anonymous }
 import ./samples { NewFarm, small_farm }
 import ./scenes/steps { create_farm, end_days, enroll, fly, plan, sign_up, spray }
 
@@ -40,6 +40,13 @@ fn set_up_class(name: Str) -> Customer {
     people: [instructor, trainee],
     leavers: [(spare, instructor.new_request("DELETE", spare_season, ""))],
   }
+}
+
+test "anyone may ask whether the server is up" {
+  with_server(() => {
+    reply = anonymous().get("/healthz")
+    expect reply.status() == 200 and reply.body == "ok"
+  })
 }
 
 test "each route keeps classes apart" {

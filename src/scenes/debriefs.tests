@@ -3,11 +3,11 @@ import server/scenarios { Reply }
 import ../flight { Battery, Wind }
 import ../grid { Grid, Square }
 import ../main { with_server }
-import ../samples { calm, calm_farm, NewFarm, outbreak }
+import ../samples { calm, calm_farm, dry_mark, NewFarm, outbreak, weeds_mark }
 import ../season { Setup }
 import ./steps {
   best_counts, Class, create_farm, debrief_of, end_days, enroll, fly, id_of, is_refusal, names_in,
-  sign_up, spray, water, with_class,
+  put_marks, sign_up, spray, water, with_class,
 }
 
 with scenarios
@@ -191,5 +191,33 @@ test "a farm with no trainees has each day and its wind in the class's debrief" 
         + `{"day":1,"wind":{"east":0,"south":0},"best":{"low":0,"medium":0,"high":0}},`
         + `{"day":2,"wind":{"east":6,"south":0},"best":{"low":0,"medium":0,"high":0}},`
         + `{"day":3,"wind":{"east":0,"south":0},"best":{"low":0,"medium":0,"high":0}}]}`
+  })
+}
+
+test "trouble that the replay shows as treated is spotted in the debrief, which ignores marks" {
+  with_class(calm_farm, (ida, ann, farm) => {
+    expect fly(ann, farm, 1, x: 6, y: 0, "low").status() == 201
+    expect put_marks(ann, farm, 1, [weeds_mark(3, 1), dry_mark(3, 1)]).status() == 200
+    end_days(ida, farm, [1])
+
+    (harvest, debrief) = (ann.get("{farm}/trainees/me/harvest"), debrief_of(ann, farm))
+    expect harvest.int_at("harvest.score") == 6_390
+    expect harvest.json_at("replay.0.tally")
+      == `{"treated":1,"wasted":1,"spotted":0,"too_faint":0,"unseen":0}`
+    expect debrief.int_at("flights.0.flown.spotted") == 1
+    expect debrief.int_at("saved_percent") == -234
+  })
+}
+
+test "a false alarm is counted in the debrief, and is healthy ground in the replay" {
+  with_class(calm_farm, (ida, ann, farm) => {
+    expect fly(ann, farm, 1, x: 6, y: 0, "medium").status() == 201
+    expect water(ann, farm, 1, x: 2, y: 1).status() == 200
+    end_days(ida, farm, [1])
+
+    harvest = ann.get("{farm}/trainees/me/harvest")
+    expect harvest.text_at("replay.0.outcomes.weeds.1") == "...S...."
+    expect harvest.text_at("replay.0.outcomes.dry.1") == "..w....."
+    expect row(debrief_of(ann, farm), "flights.0.flown") == "(6, 0) medium: 2000 32 1 0 0 3"
   })
 }

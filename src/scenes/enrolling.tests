@@ -1,11 +1,12 @@
 // Enrolling in a class, and leaving it.
 import random
 import server/scenarios { start }
+import ../field { Mark }
 import ../main { with_server }
-import ../samples { calm_farm }
+import ../samples { calm_farm, weeds_mark }
 import ./steps {
-  create_farm, end_days, enroll, farms_listed, fly, is_refusal, sign_up, spray, try_enroll,
-  try_sign_up, with_class,
+  create_farm, end_days, enroll, expect_marked, farms_listed, fly, is_refusal, put_marks, sign_up,
+  spray, try_enroll, try_sign_up, with_class,
 }
 
 with scenarios
@@ -146,5 +147,22 @@ test "enrollments come in pages of 50, which list each of the trainee's farms on
     second = ann.get("/enrollments?from=" + first.text_at("next").percent_encode())
     expect first.int_at("farms.size") == 50 and second.json_at("next") == "null"
     expect (farms_listed(first) + farms_listed(second)).sorted() == enrolled.sorted()
+  })
+}
+
+test "an instructor who enrolls plays like anyone else, and still teaches after leaving" {
+  with_class(calm_farm, (ida, _, farm) => {
+    season = enroll(ida, farm, "ida")
+    expect fly(ida, farm, 1, x: 6, y: 0, "low").status() == 201
+
+    // She can see that both are wasted, but her flight only shows the first.
+    marks: List<Mark> = [weeds_mark(4, 1), weeds_mark(7, 7)]
+    expect_marked(put_marks(ida, farm, 1, marks), marks, warnings: [weeds_mark(4, 1)])
+    expect ida.get("{farm}/outbreaks").status() == 200
+    expect is_refusal(ida.get("{season}/harvest"), 409, "still_growing")
+
+    expect ida.delete("{farm}/trainees/me").status() == 204
+    expect ida.get(farm).json_at("is_instructor") == "true"
+    end_days(ida, farm, [1])
   })
 }

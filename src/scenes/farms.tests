@@ -2,7 +2,7 @@
 import json
 import server/scenarios
 import ../main { with_server }
-import ../samples { small_farm }
+import ../samples { calm_farm, NewFarm, outbreak, small_farm }
 import ./steps { create_farm, farms_listed, is_refusal, sign_up, try_create_farm }
 
 with scenarios
@@ -87,5 +87,29 @@ test "an instructor can review the outbreaks, and delete the farm" {
     expect ida.get("{farm}/outbreaks").int_at("outbreaks.1.patch.x") == 20
     expect ida.delete(farm).status() == 204
     expect ida.get(farm).status() == 404
+  })
+}
+
+test "an outbreak that's off the field or out of season is refused with its own code" {
+  with_server(() => {
+    ida = sign_up("ida")
+    for (refused, code) in [
+      (outbreak(:weeds, 8, 0, level: 3), "off_field"),
+      (outbreak(:weeds, 3, 1, level: 3, day: 2), "out_of_season"),
+    ] {
+      reply = try_create_farm(ida, NewFarm { ..calm_farm, outbreaks: [refused] })
+      expect is_refusal(reply, 400, code)
+    }
+  })
+}
+
+test "a farm's name has 1 to 80 characters, however many bytes they take" {
+  with_server(() => {
+    ida = sign_up("ida")
+    expect try_create_farm(ida, NewFarm { ..calm_farm, name: "é".repeat(80) }).status() == 201
+    for size in [0, 81] {
+      reply = try_create_farm(ida, NewFarm { ..calm_farm, name: "é".repeat(size) })
+      expect is_refusal(reply, 400, "bad_request")
+    }
   })
 }

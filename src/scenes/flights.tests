@@ -1,9 +1,17 @@
 // Quotes, flights and their reports. one_flight_a_day.tests has the limit on them.
 import tasks
 import server/scenarios
+import ../flight { Battery }
+import ../samples { calm_farm, NewFarm }
+import ../season { Setup }
 import ./steps { end_days, fly, is_refusal, plan, with_class }
 
 with scenarios
+
+const low_battery_farm = NewFarm {
+  ..calm_farm,
+  setup: Setup { ..calm_farm.setup, battery: Battery { joules: 2_000, reserve: 200 } },
+}
 
 test "a flight reports its battery use and what it saw, and the trouble grows overnight" {
   with_class((ida, ann, farm) => {
@@ -74,5 +82,32 @@ test "a flight that races the end of the day is either flown that day or refused
     was_flown = ann.get("{farm}/trainees/me/flights/1").status() == 200
     expect replies[0].status() == if was_flown { 201 } else { 409 }
     expect fly(ann, farm, 2, x: 9, y: 1, "low").status() == 201
+  })
+}
+
+test "a quote prices even a path that would be refused, and is the same once the season is over" {
+  with_class(low_battery_farm, (ida, ann, farm) => {
+    if each(false, true) { end_days(ida, farm, [1]) }
+    for (x, expected) in [
+      (4, `{"joules_used":1800,"joules_left":200,"squares_seen":12,"refusal":null}`),
+      (5, `{"joules_used":2200,"joules_left":-200,"squares_seen":14,"refusal":"low_battery"}`),
+      (8, `{"joules_used":3400,"joules_left":-1400,"squares_seen":16,"refusal":"off_field"}`),
+    ] {
+      quote = ann.post("{farm}/days/1/quote", plan(x, 0, "low"))
+      expect quote.status() == 200 and quote.body == expected
+    }
+  })
+}
+
+test "a flight is refused first for its day, then for being a second, and only then for its path" {
+  with_class(low_battery_farm, (ida, ann, farm) => {
+    expect is_refusal(fly(ann, farm, 1, x: 8, y: 0, "low"), 400, "off_field")
+    expect fly(ann, farm, 1, x: 4, y: 0, "low").status() == 201
+    for x in [8, 7] {
+      expect is_refusal(fly(ann, farm, 1, x, y: 0, "low"), 409, "already_flown")
+    }
+
+    end_days(ida, farm, [1])
+    expect is_refusal(fly(ann, farm, 1, x: 4, y: 0, "low"), 409, "season_over")
   })
 }

@@ -1,9 +1,13 @@
 // The harvest, its replay and its picture.
 import server/scenarios
+import ../field { Trouble }
+import ../grid { Grid }
 import ../main { with_server }
 import ../samples { calm_farm, NewFarm, outbreak }
-import ../season { Outbreaks }
-import ./steps { create_farm, end_days, enroll, fly, is_refusal, sign_up, spray, with_class }
+import ../season { Outbreaks, Setup }
+import ./steps {
+  create_farm, debrief_of, end_days, enroll, fly, is_refusal, sign_up, spray, with_class,
+}
 
 with scenarios
 
@@ -85,5 +89,26 @@ test "a trainee's name can't break the picture" {
     season = enroll(ida, farm, name)
     end_days(ida, farm, [1, 2, 3])
     expect ida.get("{season}/harvest.svg").body.contains(">&lt;b&gt;\u{fffd}\u{fffd}: ")
+  })
+}
+
+test "a treatment on a ruined field takes the score below 0, wherever it's shown" {
+  ruined_farm = NewFarm {
+    name: "Ruined",
+    setup: Setup { ..calm_farm.setup, grid: Grid { width: 4, height: 4 }, days: 8 },
+    outbreaks: Trouble.all.map(trouble => outbreak(trouble, 0, 0, level: 9, radius: 8)),
+  }
+
+  with_class(ruined_farm, (ida, ann, farm) => {
+    end_days(ida, farm, [1, 2, 3, 4, 5, 6, 7])
+    expect spray(ann, farm, 8, [(0, 0)]).status() == 200
+    end_days(ida, farm, [8])
+
+    harvest = ann.get("{farm}/trainees/me/harvest")
+    expect harvest.int_at("harvest.crop") == 0 and harvest.int_at("harvest.score") == -5
+    expect ida.get("{farm}/standings").int_at("trainees.0.score") == -5
+    expect debrief_of(ann, farm).int_at("saved_percent") == -1
+    drawing = ann.get("{farm}/trainees/me/harvest.svg").body
+    expect drawing.contains(">ann: -5 points, against 0 for doing nothing<")
   })
 }
