@@ -5,8 +5,7 @@ import server/saved_state { Tx }
 import server/store
 import ./season { Day, Logbook, Outbreaks, Setup }
 
-const max_farms_per_instructor = 50
-const max_trainees_per_farm = 100
+part rules
 
 pub type FarmName = Text where 1 <= it.char_count() <= 80
 
@@ -89,142 +88,86 @@ pub fn State.remove_member(edit self, edit tx: Tx, _member_id: Str) {
   for key in @trainees.all_with_key(it => it.member, tx.user_id).keys() { @remove_trainee(key) }
 }
 
-// Tests each logbook that a change added or edited, as it was and as it is now.
-fn all_logbook_changes(
-  before: State,
-  after: State,
-  rule: fn(Farm, Logbook, Logbook) -> Bool,
-) -> Bool {
-  after.trainees.all_changes(before.trainees, ((farm_id, _), was, now) => {
-    trainee = now else return true
-    farm = after.farms.get(farm_id) else return false
-    rule(farm, was?.logbook else Logbook {}, trainee.logbook)
-  })
-}
-
 pub State is saved_state.Stored {
   keeps_members = true
 
   fn rules(before: State, after: State, edit tx: Tx) {
     // A new table won't compile until it's listed here.
-    State { farms, seedings, trainees, flown_today } = after
+    State { farms: _, seedings: _, trainees: _, flown_today: _ } = after
 
-    by_instructor = farms.all_old_rows(before.farms, farm => farm.instructor == tx.user_id)
-      and farms.all_new_values(before.farms, farm => farm.instructor, id => id == tx.user_id)
-    kept_by_instructor = tx.keeps_rule("only its instructor can change a farm", by_instructor)
-    proved require kept_by_instructor
-
-    // Readings and harvests are worked out from the setup and the seeding, so changing either would
-    // rewrite the past.
-    only_days_pass = farms.all_changes(before.farms, (_, old_farm, new_farm) => {
-      (some(was), some(now)) = (old_farm, new_farm) else return true
-      now.setup == was.setup and was.days_ended <= now.days_ended <= was.days_ended + 1
-    })
-
-    kept_only_days_pass =
-      tx.keeps_rule("a farm keeps its setup, and its days end in order", only_days_pass)
-    proved require kept_only_days_pass
-
-    seeded_once = seedings.all_changes(
-      before.seedings,
-      (id, _, _) => farms.has(id) != before.farms.has(id),
+    // Farms
+    by_instructor = tx.keeps_rule(
+      "only its instructor can change a farm",
+      is_by_instructor(before, after, tx.user_id),
     )
-      and farms.all_changes(before.farms, (id, _, _) => {
-        farms.has(id) == before.farms.has(id) or farms.has(id) == seedings.has(id)
-      })
+    proved require by_instructor
 
-    kept_seeded_once = tx.keeps_rule("a seeding comes and goes with its farm", seeded_once)
-    proved require kept_seeded_once
-
-    rightly_enrolled = trainees.all_changes(before.trainees, ((farm_id, member), was, now) => {
-      match (was, now) {
-        (none, some(new)) => farms.get(farm_id)?.instructor == tx.user_id
-          and new.logbook == Logbook {}
-        (_, none) => member == tx.user_id or before.farms.get(farm_id)?.instructor == tx.user_id
-        else => member == tx.user_id
-      }
-    })
-      and flown_today.all_changes(before.flown_today, (key, _, now) => {
-        now is none or key.1 == tx.user_id or before.has_flight_today(key)
-      })
-
-    kept_rightly_enrolled =
-      tx.keeps_rule("only an instructor enrolls, and only a trainee plays", rightly_enrolled)
-    proved require kept_rightly_enrolled
-
-    reserve_intact = all_logbook_changes(before, after, (farm, was, now) => {
-      now.flights.all(
-        (day, path) => was.flights.get(day) == path
-          or farm.setup.conditions(day).refusal(path) is none
-      )
-    })
-
-    kept_reserve_intact =
-      tx.keeps_rule("every flight gets home with the reserve intact", reserve_intact)
-    proved require kept_reserve_intact
-
-    one_flight_a_day = all_logbook_changes(before, after, (farm, was, now) => {
-      was.flights.all((day, path) => now.flights.get(day) == path)
-        and now.flights.all((day, _) => was.flights.has(day) or farm.today() == day)
-    })
-
-    kept_one_flight_a_day =
-      tx.keeps_rule("a flight is flown today, and is never changed", one_flight_a_day)
-    proved require kept_one_flight_a_day
-
-    no_second_flight = trainees.all_changes(before.trainees, (key, was, now) => {
-      trainee = now else return true
-      trainee.logbook.flights.all((day, _) => {
-        was?.logbook.flights.has(day) == true
-          or (flown_today.has(key) and not before.flown_today.has(key))
-      })
-    })
-      and flown_today.all_changes(before.flown_today, ((farm_id, _), _, now) => {
-        now is not none or farms.get(farm_id)?.days_ended != before.farms.get(farm_id)?.days_ended
-      })
-
-    kept_no_second_flight =
-      tx.keeps_rule("a member who has flown can't fly again until the day ends", no_second_flight)
-    proved require kept_no_second_flight
-
-    // The rule above can only refuse a second flight while there's a record of the first.
-    flight_remembered = trainees.all_changes(before.trainees, (key, was, now) => {
-      today = farms.get(key.0)?.today() else return true
-      was?.logbook.flights.has(today) != true
-        or now?.logbook.flights.has(today) == true
-        or flown_today.has(key)
-    })
-
-    kept_flight_remembered =
-      tx.keeps_rule("today's flight is remembered until the day ends", flight_remembered)
-    proved require kept_flight_remembered
-
-    marked_today = all_logbook_changes(before, after, (farm, was, now) => {
-      was.marks.all((day, _) => now.marks.has(day)) and now.marks.all((day, marks) => {
-        was.marks.get(day) == marks
-          or (farm.today() == day and marks.size <= farm.setup.treatments_per_day)
-      })
-    })
-
-    kept_marked_today =
-      tx.keeps_rule("only today's marks change, and they're within the limit", marked_today)
-    proved require kept_marked_today
-
-    no_class_left =
-      farms.all_changes(before.farms, (id, _, _) => farms.has(id) or trainees.count_under(id) == 0)
-    kept_no_class_left = tx.keeps_rule("a class goes with its farm", no_class_left)
-    proved require kept_no_class_left
-
-    few_trainees = trainees.all_changes(
-      before.trainees,
-      ((farm_id, _), _, _) => trainees.count_under(farm_id) <= max_trainees_per_farm,
+    days_pass = tx.keeps_rule(
+      "a farm keeps its setup, and its days end in order",
+      only_days_pass(before, after),
     )
-    tx.guard_rule("a farm has at most 100 trainees", few_trainees, message: "The class is full.")
+    proved require days_pass
 
-    few_farms = farms.count_by(it => it.instructor, tx.user_id) <= max_farms_per_instructor
+    seeded_once =
+      tx.keeps_rule("a seeding comes and goes with its farm", is_seeded_once(before, after))
+    proved require seeded_once
+
+    no_class_left = tx.keeps_rule("a class goes with its farm", leaves_no_class(before, after))
+    proved require no_class_left
+
+    // Seasons
+    rightly_enrolled = tx.keeps_rule(
+      "only an instructor enrolls, and only a trainee plays",
+      is_rightly_enrolled(before, after, tx.user_id),
+    )
+    proved require rightly_enrolled
+
+    reserve_intact = tx.keeps_rule(
+      "every flight gets home with the reserve intact",
+      keeps_the_reserve(before, after),
+    )
+    proved require reserve_intact
+
+    marked_today = tx.keeps_rule(
+      "only today's marks change, and they're within the limit",
+      marks_only_today(before, after),
+    )
+    proved require marked_today
+
+    // Together, these four give each member one flight a day.
+    dated_today = tx.keeps_rule(
+      "a flight is flown today, and is never changed",
+      flies_only_today(before, after),
+    )
+    proved require dated_today
+
+    no_second_flight = tx.keeps_rule(
+      "a member who has flown can't fly again until the day ends",
+      adds_no_second_flight(before, after),
+    )
+    proved require no_second_flight
+
+    remembered = tx.keeps_rule(
+      "today's flight is remembered until the day ends",
+      remembers_todays_flight(before, after),
+    )
+    proved require remembered
+
+    others_spared = tx.keeps_rule(
+      "nobody can use up another's flight",
+      spares_others_flights(before, after, tx.user_id),
+    )
+    proved require others_spared
+
+    // The routes leave these limits to be checked here, and the client gets the `message`.
+    tx.guard_rule(
+      "a farm has at most 100 trainees",
+      has_few_trainees(before, after),
+      message: "The class is full.",
+    )
     tx.guard_rule(
       "an instructor has at most 50 farms",
-      few_farms,
+      has_few_farms(after, tx.user_id),
       message: "You have too many farms.",
     )
   }
