@@ -99,7 +99,7 @@ fn end_day(caller: SignedIn<Text>, request: Request, farm: Str, day: Day) -> Res
     instructor = access.instructor(state, tx.user_id, farm)
     instructor.farm.check_is_today(day)
     state.farms.put(farm, Farm { ..instructor.farm, days_ended: day })
-    _ = state.flown_today.remove_range(:under(farm))
+    state.forget_who_flew(farm)
     http.json_of(200, briefing(access.viewer(state, tx.user_id, farm)))
   })
 }

@@ -44,17 +44,15 @@ fn fly(caller: SignedIn<Text>, request: Request, farm: Str, day: Day, plan: Plan
   database.write(request, caller, (state, tx) => {
     seat = access.own_seat(state, tx.user_id, farm)
     seat.farm.check_is_today(day)
-
-    // A flight that an older release saved is only in the logbook.
-    var trainee = seat.trainee
-    if trainee.logbook.flights.has(day) or state.flown_today.has(seat.key()) {
+    if state.has_flown_today(seat.key()) {
       fail error.conflict("You have already flown today.", code: "already_flown")
     }
 
     check_can_fly(seat.farm.setup.conditions(day), plan.path)
+    var trainee = seat.trainee
     trainee.logbook.flights[day] = plan.path
     state.trainees.put(seat.key(), trainee)
-    state.flown_today.insert(seat.key(), ())
+    state.use_up_flight(seat.key())
     Created(report(state, access.own_seat(state, tx.user_id, farm), day)).respond()
   })
 }

@@ -1,4 +1,6 @@
 // What each of the rules in `State.rules` tests, given the tables before and after a change.
+// The four that give one flight a day are in one_flight_a_day.stet.
+//
 // Those that are proved are `inline`, or the prover couldn't follow them through `remove_member`.
 part of state
 
@@ -61,45 +63,6 @@ inline fn marks_only_today(before: State, after: State) -> Bool {
       was.marks.get(day) == marks
         or (farm.today() == day and marks.size <= farm.setup.treatments_per_day)
     })
-  })
-}
-
-inline fn flies_only_today(before: State, after: State) -> Bool {
-  all_logbook_changes(before, after, (farm, was, now) => {
-    was.flights.all((day, path) => now.flights.get(day) == path)
-      and now.flights.all((day, _) => was.flights.has(day) or farm.today() == day)
-  })
-}
-
-inline fn adds_no_second_flight(before: State, after: State) -> Bool {
-  is_first_flight = after.trainees.all_changes(before.trainees, (key, was, now) => {
-    trainee = now else return true
-    trainee.logbook.flights.all((day, _) => {
-      was?.logbook.flights.has(day) == true
-        or (after.flown_today.has(key) and not before.flown_today.has(key))
-    })
-  })
-
-  lasts_all_day = after.flown_today.all_changes(before.flown_today, ((farm_id, _), _, now) => {
-    now is not none or after.farms.get(farm_id)?.days_ended != before.farms.get(farm_id)?.days_ended
-  })
-
-  is_first_flight and lasts_all_day
-}
-
-// The rule above can only refuse a second flight while there's a record of the first.
-inline fn remembers_todays_flight(before: State, after: State) -> Bool {
-  after.trainees.all_changes(before.trainees, (key, was, now) => {
-    today = after.farms.get(key.0)?.today() else return true
-    was?.logbook.flights.has(today) != true
-      or now?.logbook.flights.has(today) == true
-      or after.flown_today.has(key)
-  })
-}
-
-inline fn spares_others_flights(before: State, after: State, user_id: Str) -> Bool {
-  after.flown_today.all_changes(before.flown_today, (key, _, now) => {
-    now is none or key.1 == user_id or before.has_flight_today(key)
   })
 }
 

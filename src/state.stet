@@ -5,7 +5,7 @@ import server/saved_state { Tx }
 import server/store
 import ./season { Day, Logbook, Outbreaks, Setup }
 
-part rules
+part one_flight_a_day, rules
 
 pub type FarmName = Text where 1 <= it.char_count() <= 80
 
@@ -53,8 +53,8 @@ pub type State {
   pub seedings: store.Table<Text, Private<Seeding>> = store.Table(),
   // By farm and member.
   pub trainees: store.Table<(Text, Text), Trainee, store.InMemory, TraineeIndexes> = store.Table(),
-  // By farm and member. It's apart from their season, which is deleted if they leave.
-  pub flown_today: store.Table<(Text, Text), ()> = store.Table(),
+  // By farm and member. one_flight_a_day.stet says what it's for.
+  flown_today: store.Table<(Text, Text), ()> = store.Table(),
 }
 
 pub State is store.Tables
@@ -67,19 +67,13 @@ pub fn State.remove_farm(edit self, id: Str) {
   @farms.remove(id)
   @seedings.remove(id)
   _ = @trainees.remove_range(:under(id))
-  _ = @flown_today.remove_range(:under(id))
+  @forget_who_flew(id)
 }
 
 // Deletes a season, but not the fact that its trainee has flown today.
 pub fn State.remove_trainee(edit self, key: (Text, Text)) {
-  if @has_flight_today(key) { @flown_today.put(key, ()) }
+  @remember_flight(key)
   @trainees.remove(key)
-}
-
-// A flight that an older release saved is only in the logbook, and not in `flown_today`.
-fn State.has_flight_today(self, key: (Text, Text)) -> Bool {
-  today = @farms.get(key.0)?.today() else return false
-  @trainees.get(key)?.logbook.flights.has(today) == true
 }
 
 // Deletes a removed member's farms and seasons. The library calls it as that member.
@@ -134,7 +128,7 @@ pub State is saved_state.Stored {
     )
     proved require marked_today
 
-    // Together, these four give each member one flight a day.
+    // One flight a day takes all four of these, as one_flight_a_day.stet explains.
     dated_today = tx.keeps_rule(
       "a flight is flown today, and is never changed",
       flies_only_today(before, after),
