@@ -1,10 +1,10 @@
 // The routes that show how a season turned out, once it's over.
 import error
 import json { Json }
-import unicode
 import server/http { Request, Response, SignedIn }
 import server/verbs { Verbs }
 import ./access { Viewer }
+import ./alphabet
 import ./debrief { BestCounts, Debrief }
 import ./flight { Wind }
 import ./harvest { Harvest }
@@ -139,18 +139,4 @@ fn class_debrief(state: State, member_id: Str, farm_id: Str) -> ClassDebrief {
 }
 
 // The order of the standings.
-fn rank(score: Int, name: Str) -> (Int, List<(Bool, Char)>) { (-score, alphabetical_key(name)) }
-
-// Unicode doesn't split these into a letter and an accent, as it does é.
-const stroked_letters = [("đ", "d"), ("ħ", "h"), ("ł", "l"), ("ø", "o"), ("ŧ", "t")]
-const stroke = "\u{335}"
-
-// Splitting an accent from its letter puts Émile among the names that begin with E. An accent comes
-// after any other character, so Øystein follows all the names that begin with O, even O’Brien.
-fn alphabetical_key(name: Str) -> List<(Bool, Char)> {
-  var split = unicode.nfd(unicode.name_key(name))
-  for (stroked, plain) in stroked_letters { split = split.replace(stroked, plain + stroke) }
-  split.char_list().map(char => (is_accent(char), char))
-}
-
-fn is_accent(char: Char) -> Bool { char is '\u{300}'..='\u{36f}' }
+fn rank(score: Int, name: Str) -> (Int, alphabet.SortKey) { (-score, alphabet.sort_key(name)) }

@@ -52,6 +52,6 @@ test "names go by the first letter that differs, whatever follows it" (seed: u32
     start = draw_places(edit rng)
     (first, second) = (start + draw_places(edit rng), start + draw_places(edit rng))
     (a, b) = (spell(edit rng, first), spell(edit rng, second))
-    expect (if rank(0, a) < rank(0, b) { a } else { b }) == if first < second { a } else { b }
+    expect (if sort_key(a) < sort_key(b) { a } else { b }) == if first < second { a } else { b }
   }
 }
