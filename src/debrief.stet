@@ -181,14 +181,3 @@ pub fn best_heights(logbook: Logbook, setup: Setup, outbreaks: Outbreaks) -> Map
 
   heights
 }
-
-// How many flights had each height as their best.
-pub data BestCounts is Json { low: Int, medium: Int, high: Int }
-
-pub fn BestCounts.of(heights: [Height]) -> BestCounts {
-  BestCounts {
-    low: heights.count(height => height is :low),
-    medium: heights.count(height => height is :medium),
-    high: heights.count(height => height is :high),
-  }
-}

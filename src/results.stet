@@ -4,13 +4,13 @@ import json { Json }
 import server/http { Request, Response, SignedIn }
 import server/verbs { Verbs }
 import ./access { Viewer }
-import ./alphabet
-import ./debrief { BestCounts, Debrief }
-import ./flight { Wind }
+import ./class_debrief { ClassDebrief }
+import ./debrief { Debrief }
 import ./harvest { Harvest }
 import ./picture
 import ./replay { ReplayDay }
-import ./season { Day, Outbreaks }
+import ./season { Outbreaks }
+import ./standings { Standings }
 import ./state { database, State, Trainee }
 
 pub fn add_routes(edit router: http.Router<Text>) {
@@ -80,28 +80,13 @@ fn trainee_debrief(state: State, member_id: Str, farm_id: Str, who: Str) -> Debr
   Debrief.of(logbook, viewer.farm.setup, outbreaks_at_harvest(state, viewer))
 }
 
-data Standing is Json { id: Text, name: Text, score: Int }
-data Standings is Json { trainees: List<Standing> }
-
 fn show_standings(caller: SignedIn<Text>, request: Request, farm: Str) -> Standings {
   database.read(request, state => {
     instructor = access.instructor(state, caller.id, farm)
     outbreaks = outbreaks_at_harvest(state, instructor)
-    standings = access.class(state, instructor).map(seat => Standing {
-      id: seat.trainee_id,
-      name: seat.trainee.name,
-      score: Harvest.of(seat.trainee.logbook, seat.farm.setup, outbreaks).score,
-    })
-
-    Standings { trainees: standings.sorted_by(it => rank(it.score, it.name)) }
+    Standings.of(standings.ranked(access.class(state, instructor), outbreaks))
   })
 }
-
-data TraineeRow { id: Text, name: Text, score: Int, saved_percent: Int?, best: BestCounts }
-TraineeRow is Json { writes_null = true }
-
-data DayRow is Json { day: Day, wind: Wind, best: BestCounts }
-data ClassDebrief is Json { trainees: List<TraineeRow>, days: List<DayRow> }
 
 fn show_class_debrief(caller: SignedIn<Text>, request: Request, farm: Str) -> ClassDebrief {
   database.read(request, state => class_debrief(state, caller.id, farm))
@@ -115,28 +100,7 @@ fn class_debrief(state: State, member_id: Str, farm_id: Str) -> ClassDebrief {
   }
 
   instructor = access.instructor(state, member_id, farm_id)
-  (setup, outbreaks) = (instructor.farm.setup, outbreaks_at_harvest(state, instructor))
-  seats = access.class(state, instructor)
-  bests = seats.map(seat => debrief.best_heights(seat.trainee.logbook, setup, outbreaks))
-  trainees = List.filled_by(seats.size, i => {
-    yielded = Harvest.of(seats[i].trainee.logbook, setup, outbreaks)
-    TraineeRow {
-      id: seats[i].trainee_id,
-      name: seats[i].trainee.name,
-      score: yielded.score,
-      saved_percent: yielded.saved_percent(),
-      best: BestCounts.of(bests[i].values()),
-    }
-  })
-
-  days = List.filled_by(setup.days, i => {
-    day = i + 1
-    heights = bests.filter_map(by_day => by_day.get(day))
-    DayRow { day, wind: setup.wind(day), best: BestCounts.of(heights) }
-  })
-
-  ClassDebrief { trainees: trainees.sorted_by(it => rank(it.score, it.name)), days }
+  outbreaks = outbreaks_at_harvest(state, instructor)
+  class = standings.ranked(access.class(state, instructor), outbreaks)
+  ClassDebrief.of(class, instructor.farm.setup, outbreaks)
 }
-
-// The order of the standings.
-fn rank(score: Int, name: Str) -> (Int, alphabet.SortKey) { (-score, alphabet.sort_key(name)) }
