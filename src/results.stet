@@ -9,7 +9,7 @@ import ./debrief { Debrief }
 import ./harvest { Harvest }
 import ./picture
 import ./replay { ReplayDay }
-import ./season { Outbreaks }
+import ./season { Logbook, Outbreaks, Setup }
 import ./standings { Standings }
 import ./state { database, State, Trainee }
 
@@ -31,25 +31,45 @@ fn outbreaks_at_harvest(state: State, viewer: Viewer) -> Outbreaks {
   access.outbreaks(state, viewer)
 }
 
+// All that one trainee's results are worked out from.
+data FinishedSeason { name: Text, logbook: Logbook, setup: Setup, outbreaks: Outbreaks }
+
+// `who` is a trainee's id, or "me".
+fn finished_season(state: State, member_id: Str, farm_id: Str, who: Str) -> FinishedSeason {
+  claim succeeds == may_see_results(state, member_id, farm_id, who)
+
+  viewer = access.viewer(state, member_id, farm_id)
+  Trainee { name, logbook } = access.seat(state, viewer, who).trainee
+  outbreaks = outbreaks_at_harvest(state, viewer)
+  FinishedSeason { name, logbook, setup: viewer.farm.setup, outbreaks }
+}
+
+// Results go to the trainee and their instructor once the last day has ended, and to nobody else.
+spec fn may_see_results(state: State, member_id: Str, farm_id: Str, who: Str) -> Bool {
+  named = if who == "me" { member_id } else { who }
+  state.farms.row(farm_id) is some(farm)
+    and farm.days_ended >= farm.setup.days
+    and state.trainees.row((farm_id, named)) is not none
+    and (member_id == named or member_id == farm.instructor)
+}
+
 data HarvestReply is Json { harvest: Harvest, replay: List<ReplayDay> }
 
 fn show_harvest(caller: SignedIn<Text>, request: Request, farm: Str, trainee: Str) -> HarvestReply {
   database.read(request, state => {
-    viewer = access.viewer(state, caller.id, farm)
-    logbook = access.seat(state, viewer, trainee).trainee.logbook
-    outbreaks = outbreaks_at_harvest(state, viewer)
+    FinishedSeason { logbook, setup, outbreaks, .. } =
+      finished_season(state, caller.id, farm, trainee)
     HarvestReply {
-      harvest: Harvest.of(logbook, viewer.farm.setup, outbreaks),
-      replay: replay.frames(logbook, viewer.farm.setup, outbreaks).map(frame => frame.summary()),
+      harvest: Harvest.of(logbook, setup, outbreaks),
+      replay: replay.frames(logbook, setup, outbreaks).map(frame => frame.summary()),
     }
   })
 }
 
 fn draw_harvest(caller: SignedIn<Text>, request: Request, farm: Str, trainee: Str) -> Response {
   svg = database.read(request, state => {
-    viewer = access.viewer(state, caller.id, farm)
-    Trainee { name, logbook } = access.seat(state, viewer, trainee).trainee
-    (setup, outbreaks) = (viewer.farm.setup, outbreaks_at_harvest(state, viewer))
+    FinishedSeason { name, logbook, setup, outbreaks } =
+      finished_season(state, caller.id, farm, trainee)
     picture.draw(
       name,
       setup,
@@ -67,17 +87,10 @@ fn show_debrief(caller: SignedIn<Text>, request: Request, farm: Str, trainee: St
 }
 
 fn trainee_debrief(state: State, member_id: Str, farm_id: Str, who: Str) -> Debrief {
-  // It goes to the trainee and their instructor once the last day has ended, and to nobody else.
-  spec named = if who == "me" { member_id } else { who }
-  claim succeeds
-    == (state.farms.row(farm_id) is some(farm)
-      and farm.days_ended >= farm.setup.days
-      and state.trainees.row((farm_id, named)) is not none
-      and (member_id == named or member_id == farm.instructor))
+  claim succeeds == may_see_results(state, member_id, farm_id, who)
 
-  viewer = access.viewer(state, member_id, farm_id)
-  logbook = access.seat(state, viewer, who).trainee.logbook
-  Debrief.of(logbook, viewer.farm.setup, outbreaks_at_harvest(state, viewer))
+  FinishedSeason { logbook, setup, outbreaks, .. } = finished_season(state, member_id, farm_id, who)
+  Debrief.of(logbook, setup, outbreaks)
 }
 
 fn show_standings(caller: SignedIn<Text>, request: Request, farm: Str) -> Standings {
