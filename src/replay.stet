@@ -1,11 +1,12 @@
 // A finished season, day by day: what was really there, and what the trainee made of it.
 import json { Json }
+import ./camera
 import ./chart { Chart }
-import ./field { Field, Level, Maps, Mark, Trouble }
+import ./field { Field, Maps, Mark, Trouble }
+import ./finding { Finding, finding_at }
 import ./flight { Waypoint }
 import ./grid { Square }
 import ./season { Day, Logbook, Outbreaks, Setup }
-import ./camera
 
 // What became of one kind of trouble on one square, on one day.
 pub table Outcome | symbol: u8 {
@@ -17,18 +18,13 @@ pub table Outcome | symbol: u8 {
   unseen          | 'U'
 }
 
-// `reading` is the finest that the day's flight took of the square, if it took any.
-fn outcome_of(level: Level, reading: Level?, is_marked: Bool) -> Outcome {
-  if level == 0 {
-    return if is_marked { :wasted } else { :healthy }
-  }
-
-  if is_marked { return :treated }
-  match reading {
-    none => :unseen
-    some(0) => :too_faint
-    some(_) => :spotted
-  }
+table outcome_of(finding: Finding, is_marked: Bool) -> Outcome {
+  :nothing or :false_alarm | false => :healthy
+  :nothing or :false_alarm | true  => :wasted
+  _                        | true  => :treated
+  :spotted                 | false => :spotted
+  :too_faint               | false => :too_faint
+  :unseen                  | false => :unseen
 }
 
 pub data Frame { day: Day, path: List<Waypoint>, field: Field, chart: Chart, marks: Set<Mark> }
@@ -45,8 +41,7 @@ pub fn frames(logbook: Logbook, setup: Setup, outbreaks: Outbreaks) -> List<Fram
 
 pub fn Frame.outcome(self, square: Square, trouble: Trouble) -> Outcome {
   outcome_of(
-    @field.level(square.x, square.y, trouble),
-    @chart.level(square, trouble),
+    finding_at(@field, @chart, square, trouble),
     @marks.has(Mark { trouble, x: square.x, y: square.y }),
   )
 }

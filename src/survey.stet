@@ -2,24 +2,10 @@
 import json { Json }
 import ./camera { Shot }
 import ./chart { Chart }
-import ./field { Field, Level, Trouble }
+import ./field { Field, Trouble }
+import ./finding { finding_at }
 import ./flight { Conditions, FlightPath, Waypoint }
 import ./grid { Square }
-
-// What a flight made of one kind of trouble on one square. Unlike the replay, it ignores marks.
-type Finding = spotted | too_faint | unseen | false_alarm | nothing
-
-table finding_of(level: Level, reading: Level?) -> Finding {
-  0 | none or some(0) => :nothing
-  0 | _               => :false_alarm
-  _ | none            => :unseen
-  _ | some(0)         => :too_faint
-  _ | _               => :spotted
-}
-
-fn finding_at(field: Field, chart: Chart, square: Square, trouble: Trouble) -> Finding {
-  finding_of(field.level(square.x, square.y, trouble), chart.level(square, trouble))
-}
 
 // `path` is empty for a trial that stayed on the ground.
 pub data Summary is Json {
