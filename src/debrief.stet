@@ -45,7 +45,8 @@ fn FlownDay.of(day: Day, conditions: Conditions, field: Field, path: FlightPath)
   FlownDay { day, field, flown, trials: Trials.of(conditions, field, path) }
 }
 
-fn days_flown(logbook: Logbook, setup: Setup, fields: [Field]) -> List<FlownDay> {
+// Surveys each day's flight and its trials, in the order of the days.
+fn survey_flights(logbook: Logbook, setup: Setup, fields: [Field]) -> List<FlownDay> {
   claim every it in result {
     it.day <= fields.size
       and logbook.flights.get(it.day) is some(path)
@@ -110,19 +111,29 @@ pub SpottedOn is Json { writes_null = true }
 pub data OutbreakDebrief { day: Day, patch: Patch, spotted_on: SpottedOn, treated_on: Day? }
 pub OutbreakDebrief is Json { writes_null = true }
 
-fn first_spotted(outbreak: Outbreak, days: [FlownDay], grid: Grid) -> SpottedOn {
+fn spotted_on(outbreak: Outbreak, days: [FlownDay], grid: Grid) -> SpottedOn {
   squares = grid.squares().filter(square => outbreak.patch.covers(square))
-  var first = SpottedOn { flown: none, low: none, medium: none, high: none }
+  SpottedOn {
+    flown: first_spotted(outbreak, squares, days, trial_height: none),
+    low: first_spotted(outbreak, squares, days, :low),
+    medium: first_spotted(outbreak, squares, days, :medium),
+    high: first_spotted(outbreak, squares, days, :high),
+  }
+}
+
+// `squares` are the outbreak's own. With no `trial_height`, it's about the real flights.
+fn first_spotted(
+  outbreak: Outbreak,
+  squares: [Square],
+  days: [FlownDay],
+  trial_height: Height?,
+) -> Day? {
   for FlownDay { day, field, flown, trials } in days {
-    if day < outbreak.day { continue }
-    trouble = outbreak.patch.trouble
-    if first.flown is none and flown.spots(field, squares, trouble) { first.flown = day }
-    if first.low is none and trials.low.spots(field, squares, trouble) { first.low = day }
-    if first.medium is none and trials.medium.spots(field, squares, trouble) { first.medium = day }
-    if first.high is none and trials.high.spots(field, squares, trouble) { first.high = day }
+    survey = if trial_height is some(height) { trials.at(height) } else { flown }
+    if day >= outbreak.day and survey.spots(field, squares, outbreak.patch.trouble) { return day }
   }
 
-  first
+  none
 }
 
 // A mark on a square that didn't have the trouble cleared nothing.
@@ -158,14 +169,14 @@ pub fn Debrief.of(logbook: Logbook, setup: Setup, outbreaks: Outbreaks) -> Debri
   }
 
   fields = logbook.fields_through(setup.days, setup, outbreaks)
-  days = days_flown(logbook, setup, fields)
+  days = survey_flights(logbook, setup, fields)
   Debrief {
     saved_percent: Harvest.of(logbook, setup, outbreaks).saved_percent(),
     flights: days.map(day => day.debrief()),
     outbreaks: outbreaks.map(outbreak => OutbreakDebrief {
       day: outbreak.day,
       patch: outbreak.patch,
-      spotted_on: first_spotted(outbreak, days, setup.grid),
+      spotted_on: spotted_on(outbreak, days, setup.grid),
       treated_on: first_treated(outbreak, logbook, fields),
     }),
   }

@@ -70,7 +70,7 @@ pub data ReplayDay is Json {
   outcomes: Maps,
 }
 
-pub fn Frame.summary(self) -> ReplayDay {
+pub fn Frame.replay_day(self) -> ReplayDay {
   ReplayDay {
     day: @day,
     path: @path,

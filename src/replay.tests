@@ -15,7 +15,7 @@ fn sample_days() -> List<ReplayDay> {
     outbreak(:weeds, 5, 0, level: 1),
     outbreak(:weeds, 10, 0, level: 1),
   ]
-  frames(logbook, setup, outbreaks).map(frame => frame.summary())
+  frames(logbook, setup, outbreaks).map(frame => frame.replay_day())
 }
 
 test "the replay says why each square was missed" {
@@ -36,5 +36,5 @@ test "a drawn season's replay agrees with the model, day by day" (seed: u32, day
   (logbook, setup, outbreaks) = draw_season(seed, days)
   (played, expected) = (frames(logbook, setup, outbreaks), Model(logbook, setup, outbreaks))
   expect played.size == days
-  for i, frame in played { expect frame.summary() == expected.replay(i + 1) }
+  for i, frame in played { expect frame.replay_day() == expected.replay(i + 1) }
 }

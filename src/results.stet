@@ -61,7 +61,7 @@ fn show_harvest(caller: SignedIn<Text>, request: Request, farm: Str, trainee: St
       finished_season(state, caller.id, farm, trainee)
     HarvestReply {
       harvest: Harvest.of(logbook, setup, outbreaks),
-      replay: replay.frames(logbook, setup, outbreaks).map(frame => frame.summary()),
+      replay: replay.frames(logbook, setup, outbreaks).map(frame => frame.replay_day()),
     }
   })
 }
