@@ -297,7 +297,7 @@ fn read_tile(field: Field, tile: Tile) -> Reading {
 fn average(field: Field, squares: [Square], trouble: Trouble) -> Level {
   require not squares.is_empty()
 
-  total = squares.sum(square => Int(field.level(square.x, square.y, trouble)))
+  total = squares.sum(square => Int(field.level(square, trouble)))
   (2 * total + squares.size) / (2 * squares.size)
 }
 
@@ -305,9 +305,7 @@ fn average(field: Field, squares: [Square], trouble: Trouble) -> Level {
 pub proof fn readings_ignore_the_unseen(a: Field, b: Field, shots: [Shot]) {
   require a.grid == b.grid
   require every square: Square, trouble: Trouble {
-    if any shot in shots { shot.sees(square) } {
-      a.level(square.x, square.y, trouble) == b.level(square.x, square.y, trouble)
-    }
+    if any shot in shots { shot.sees(square) } { a.at(square, trouble) == b.at(square, trouble) }
   }
 
   claim readings(a, shots) == readings(b, shots)
@@ -321,9 +319,7 @@ pub proof fn readings_ignore_the_unseen(a: Field, b: Field, shots: [Shot]) {
 
 proof fn same_levels_same_average(a: Field, b: Field, squares: [Square], trouble: Trouble) {
   require not squares.is_empty()
-  require every square in squares {
-    a.level(square.x, square.y, trouble) == b.level(square.x, square.y, trouble)
-  }
+  require every square in squares { a.at(square, trouble) == b.at(square, trouble) }
 
   claim average(a, squares, trouble) == average(b, squares, trouble)
 }
@@ -331,10 +327,10 @@ proof fn same_levels_same_average(a: Field, b: Field, squares: [Square], trouble
 // The harm to rule out: a reading rules out trouble that's really there.
 pub proof fn what_is_ruled_out_is_absent(field: Field, shots: [Shot], mark: Mark) {
   claim if readings(field, shots).any(reading => reading.rules_out(mark, field.grid)) {
-    field.level(mark.x, mark.y, mark.trouble) == 0
+    field.at(mark.square(), mark.trouble) == 0
   }
 
-  square = Square { x: mark.x, y: mark.y }
+  square = mark.square()
   prove every tile in tiles_seen(field.grid, shots) {
     if read_tile(field, tile).rules_out(mark, field.grid) { field.at(square, mark.trouble) == 0 }
   } by {
@@ -345,18 +341,18 @@ pub proof fn what_is_ruled_out_is_absent(field: Field, shots: [Shot], mark: Mark
 proof fn one_tile_is_right(field: Field, tile: Tile, mark: Mark) {
   require tile.starts_on(field.grid)
   claim if read_tile(field, tile).rules_out(mark, field.grid) {
-    field.level(mark.x, mark.y, mark.trouble) == 0
+    field.at(mark.square(), mark.trouble) == 0
   }
 
   if read_tile(field, tile).rules_out(mark, field.grid) {
     squares = tile.squares(field.grid)
-    prove squares.has(Square { x: mark.x, y: mark.y })
+    prove squares.has(mark.square())
   }
 }
 
 // A low shot leaves no doubt about a clean square that it sees.
 pub proof fn a_low_shot_rules_out_what_is_absent(field: Field, shots: [Shot], mark: Mark) {
-  spec square = Square { x: mark.x, y: mark.y }
+  spec square = mark.square()
   spec is_seen = any shot in shots { shot.height is :low and shot.sees(square) }
   claim if field.grid.has(square) and is_seen and field.at(square, mark.trouble) == 0 {
     readings(field, shots).any(reading => reading.rules_out(mark, field.grid))

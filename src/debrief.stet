@@ -1,6 +1,6 @@
 // A finished season, flown again at each height: what would that have cost, and found?
 import json { Json }
-import ./field { Field, Mark, Patch }
+import ./field { Field, Patch }
 import ./flight { Conditions, FlightPath, Height }
 import ./grid { Grid, Square }
 import ./harvest { Harvest }
@@ -140,9 +140,9 @@ fn first_spotted(
 fn first_treated(outbreak: Outbreak, logbook: Logbook, fields: [Field]) -> Day? {
   patch = outbreak.patch
   for day in outbreak.day..=fields.size {
-    for Mark { trouble, x, y } in logbook.marks_on(day) {
-      is_on_patch = trouble == patch.trouble and patch.covers(Square { x, y })
-      if is_on_patch and fields[day - 1].level(x, y, trouble) > 0 { return day }
+    for mark in logbook.marks_on(day) {
+      is_on_patch = mark.trouble == patch.trouble and patch.covers(mark.square())
+      if is_on_patch and fields[day - 1].level(mark.square(), mark.trouble) > 0 { return day }
     }
   }
 

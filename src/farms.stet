@@ -6,7 +6,6 @@ import server/private_rows { Private }
 import server/verbs { Verbs }
 import ./access { Viewer }
 import ./flight { Wind }
-import ./grid { Square }
 import ./season { Day, Outbreaks, Setup }
 import ./state { database, Farm, FarmName, Seeding }
 
@@ -35,8 +34,8 @@ data NewFarm is Json { name: FarmName, setup: Setup, outbreaks: Outbreaks }
 
 fn create(caller: SignedIn<Text>, request: Request, new: NewFarm) -> Response {
   for outbreak in new.outbreaks {
-    center = Square { x: outbreak.patch.x, y: outbreak.patch.y }
-    error.check(new.setup.grid.has(center), "A patch is off the field.", code: "off_field")
+    is_on_field = new.setup.grid.has(outbreak.patch.center())
+    error.check(is_on_field, "A patch is off the field.", code: "off_field")
     is_in_season = outbreak.day <= new.setup.days
     error.check(is_in_season, "An outbreak comes after the last day.", code: "out_of_season")
   }

@@ -24,6 +24,8 @@ pub data Patch is Json {
   level: Level,
 }
 
+pub fn Patch.center(self) -> Square { Square { x: @x, y: @y } }
+
 pub fn Patch.covers(self, square: Square) -> Bool {
   (square.x - @x) * (square.x - @x) + (square.y - @y) * (square.y - @y) <= @radius * @radius
 }
@@ -36,6 +38,8 @@ pub spec fn Patch.level_at(self, square: Square, trouble: Trouble) -> Int {
 
 // Asks for one square to be watered, if its trouble is dry, or sprayed, if it's weeds.
 pub data Mark is Json { trouble: Trouble, x: Coordinate, y: Coordinate }
+
+pub fn Mark.square(self) -> Square { Square { x: @x, y: @y } }
 
 pub data Levels { dry: Level, weeds: Level }
 
@@ -51,7 +55,7 @@ pub type Field { pub readonly grid: Grid, rows: List<List<Levels>> }
 
 pub fn Field.healthy(grid: Grid) -> Field {
   claim result.grid == grid
-  claim every x: Int, y: Int, trouble: Trouble { result.level(x, y, trouble) == 0 }
+  claim every x: Int, y: Int, trouble: Trouble { result.level_xy(x, y, trouble) == 0 }
 
   field_from(grid, (_, _) => 0)
 }
@@ -62,20 +66,25 @@ fn field_from(grid: Grid, level_at: fn(Square, Trouble) -> Level) -> Field {
   Field { grid, rows }
 }
 
-// There's no trouble beyond the field's edge.
-pub fn Field.level(self, x: Int, y: Int, trouble: Trouble) -> Level {
+pub fn Field.level(self, square: Square, trouble: Trouble) -> Level {
+  @level_xy(square.x, square.y, trouble)
+}
+
+// This can look beyond the field's edge, where there's no trouble.
+fn Field.level_xy(self, x: Int, y: Int, trouble: Trouble) -> Level {
   if 0 <= x < @grid.width and 0 <= y < @grid.height { @rows[y][x].of(trouble) } else { 0 }
 }
 
+// The claims' own way to read a square, which is kept apart from the code's.
 pub spec fn Field.at(self, square: Square, trouble: Trouble) -> Int {
-  @level(square.x, square.y, trouble)
+  @level_xy(square.x, square.y, trouble)
 }
 
 // Where patches overlap, or there's trouble already, the worst level counts.
 pub fn Field.seeded(self, patch: Patch) -> Field {
   claim result.grid == @grid
   claim every square: Square, trouble: Trouble {
-    result.level(square.x, square.y, trouble) >= @level(square.x, square.y, trouble)
+    result.at(square, trouble) >= @at(square, trouble)
   }
 
   claim every square: Square, trouble: Trouble {
@@ -85,7 +94,7 @@ pub fn Field.seeded(self, patch: Patch) -> Field {
   }
 
   field_from(@grid, (square, trouble) => {
-    level = @level(square.x, square.y, trouble)
+    level = @level(square, trouble)
     if trouble == patch.trouble and patch.covers(square) { max(level, patch.level) } else { level }
   })
 }
@@ -93,16 +102,16 @@ pub fn Field.seeded(self, patch: Patch) -> Field {
 pub fn Field.treated(self, marks: Set<Mark>) -> Field {
   claim result.grid == @grid
   claim every mark: Mark {
-    result.level(mark.x, mark.y, mark.trouble)
-      == if marks.has(mark) { 0 } else { @level(mark.x, mark.y, mark.trouble) }
+    result.at(mark.square(), mark.trouble)
+      == if marks.has(mark) { 0 } else { @at(mark.square(), mark.trouble) }
   }
 
   var rows = copy @rows
-  for Mark { trouble, x, y } in marks {
-    if not @grid.has(Square { x, y }) { continue }
-    match trouble {
-      :dry => rows[y][x].dry = 0
-      :weeds => rows[y][x].weeds = 0
+  for mark in marks {
+    if not @grid.has(mark.square()) { continue }
+    match mark.trouble {
+      :dry => rows[mark.y][mark.x].dry = 0
+      :weeds => rows[mark.y][mark.x].weeds = 0
     }
   }
 
@@ -113,29 +122,29 @@ pub fn Field.treated(self, marks: Set<Mark>) -> Field {
 pub fn Field.grown(self) -> Field {
   claim result.grid == @grid
   claim every square: Square, trouble: Trouble {
-    before = @level(square.x, square.y, trouble)
-    after = result.level(square.x, square.y, trouble)
+    before = @at(square, trouble)
+    after = result.at(square, trouble)
     if 0 < before < worst_level { after == before + 1 } else { before <= after <= before + 1 }
   }
 
   // A healthy square catches trouble just when one of the four beside it is bad enough.
   claim every square: Square, trouble: Trouble {
     Square { x, y } = square
-    is_exposed = @level(x - 1, y, trouble) >= trouble.spreads_at
-      or @level(x + 1, y, trouble) >= trouble.spreads_at
-      or @level(x, y - 1, trouble) >= trouble.spreads_at
-      or @level(x, y + 1, trouble) >= trouble.spreads_at
+    is_exposed = @level_xy(x - 1, y, trouble) >= trouble.spreads_at
+      or @level_xy(x + 1, y, trouble) >= trouble.spreads_at
+      or @level_xy(x, y - 1, trouble) >= trouble.spreads_at
+      or @level_xy(x, y + 1, trouble) >= trouble.spreads_at
     if @grid.has(square) and @at(square, trouble) == 0 {
       (result.at(square, trouble) > 0) == is_exposed
     }
   }
 
   field_from(@grid, (Square { x, y }, trouble) => {
-    level = @level(x, y, trouble)
+    level = @level_xy(x, y, trouble)
     if level > 0 { return min(level + 1, worst_level) }
     worst_beside = max(
-      max(@level(x - 1, y, trouble), @level(x + 1, y, trouble)),
-      max(@level(x, y - 1, trouble), @level(x, y + 1, trouble)),
+      max(@level_xy(x - 1, y, trouble), @level_xy(x + 1, y, trouble)),
+      max(@level_xy(x, y - 1, trouble), @level_xy(x, y + 1, trouble)),
     )
     if worst_beside >= trouble.spreads_at { 1 } else { 0 }
   })
@@ -150,5 +159,5 @@ pub fn symbol(level: Level) -> u8 {
 }
 
 pub fn Field.map(self, trouble: Trouble) -> List<Text> {
-  @grid.draw(square => symbol(@level(square.x, square.y, trouble)))
+  @grid.draw(square => symbol(@level(square, trouble)))
 }

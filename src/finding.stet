@@ -17,5 +17,5 @@ table finding_of(level: Level, reading: Level?) -> Finding {
 
 // `chart` has the readings of a flight over `field`.
 pub fn finding_at(field: Field, chart: Chart, square: Square, trouble: Trouble) -> Finding {
-  finding_of(field.level(square.x, square.y, trouble), chart.level(square, trouble))
+  finding_of(field.level(square, trouble), chart.level(square, trouble))
 }

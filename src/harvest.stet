@@ -58,9 +58,7 @@ pub fn crop_rows(logbook: Logbook, setup: Setup, outbreaks: Outbreaks) -> List<L
 fn crop_at(square: Square, evenings: [Field]) -> Int {
   claim 0 <= result <= full_crop_per_square
 
-  lost = evenings.sum(field => {
-    Int(field.level(square.x, square.y, :dry)) + field.level(square.x, square.y, :weeds)
-  })
+  lost = evenings.sum(field => { Int(field.level(square, :dry)) + field.level(square, :weeds) })
 
   max(full_crop_per_square - lost, 0)
 }

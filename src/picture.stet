@@ -106,7 +106,7 @@ fn day_panel(frame: Frame, launch: Square) -> Html {
 
   for mark in frame.marks {
     (x, y) = (mark.x, mark.y)
-    is_wasted = frame.outcome(Square { x, y }, mark.trouble) is :wasted
+    is_wasted = frame.outcome(mark.square(), mark.trouble) is :wasted
     outline = if is_wasted {
       "M{x}.2 {y}.2l.6 .6m0 -.6l-.6 .6"
     } else {
@@ -136,7 +136,7 @@ fn paint_ground(frame: Frame) -> List<Html> {
 }
 
 fn has(frame: Frame, square: Square, trouble: Trouble) -> Bool {
-  frame.field.level(square.x, square.y, trouble) > 0
+  frame.field.level(square, trouble) > 0
 }
 
 // Trouble stays bright on shaded ground, since that's what the trainee missed.
@@ -144,7 +144,7 @@ fn ground_color(frame: Frame, square: Square, trouble: Trouble) -> Color {
   was_seen = frame.chart.level(square, trouble) is not none
   ground = if was_seen { crop_green } else { crop_green.toward(shade, 45) }
   stain = if trouble is :dry { dry_amber } else { weed_purple }
-  ground.stained(stain, frame.field.level(square.x, square.y, trouble), worst_level)
+  ground.stained(stain, frame.field.level(square, trouble), worst_level)
 }
 
 // Returns one rectangle for each run of a color along a row, reaching `height` down from its top.

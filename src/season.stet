@@ -173,13 +173,13 @@ pub proof fn neglected_trouble_keeps_growing(
   require first <= last
   require every day in first..last { not logbook.marks_on(day).has(spot) }
 
-  spec before = logbook.field_on(first, grid, outbreaks).level(spot.x, spot.y, spot.trouble)
-  spec after = logbook.field_on(last, grid, outbreaks).level(spot.x, spot.y, spot.trouble)
+  spec before = logbook.field_on(first, grid, outbreaks).at(spot.square(), spot.trouble)
+  spec after = logbook.field_on(last, grid, outbreaks).at(spot.square(), spot.trouble)
   claim if before > 0 { after >= min(before + last - first, 9) }
 
   if first < last {
     neglected_trouble_keeps_growing(logbook, grid, outbreaks, spot, first, last - 1)
-    square = Square { x: spot.x, y: spot.y }
+    square = spot.square()
     yesterday = logbook.field_on(last - 1, grid, outbreaks)
     evening = yesterday.treated(logbook.marks_on(last - 1))
     prove evening.at(square, spot.trouble) == yesterday.at(square, spot.trouble)
@@ -202,12 +202,11 @@ pub proof fn treated_trouble_starts_over(
 ) {
   require day < max_days, logbook.marks_on(day).has(mark)
   require every outbreak in outbreaks {
-    outbreak.day != day + 1
-      or outbreak.patch.level_at(Square { x: mark.x, y: mark.y }, mark.trouble) == 0
+    outbreak.day != day + 1 or outbreak.patch.level_at(mark.square(), mark.trouble) == 0
   }
 
-  claim logbook.field_on(day + 1, grid, outbreaks).level(mark.x, mark.y, mark.trouble) <= 1
+  claim logbook.field_on(day + 1, grid, outbreaks).at(mark.square(), mark.trouble) <= 1
 
   evening = logbook.field_on(day, grid, outbreaks).treated(logbook.marks_on(day))
-  prove evening.grown().at(Square { x: mark.x, y: mark.y }, mark.trouble) <= 1
+  prove evening.grown().at(mark.square(), mark.trouble) <= 1
 }

@@ -6,7 +6,6 @@ import server/verbs { Verbs }
 import ./access { Seat }
 import ./camera
 import ./field { Mark }
-import ./grid { Square }
 import ./season { Day }
 import ./state { database, State }
 
@@ -30,7 +29,7 @@ fn set_marks(
     seat = access.own_seat(state, tx.user_id, farm)
     seat.farm.check_is_today(day)
     (grid, limit) = (seat.farm.setup.grid, seat.farm.setup.treatments_per_day)
-    is_on_field = marks.all(mark => grid.has(Square { x: mark.x, y: mark.y }))
+    is_on_field = marks.all(mark => grid.has(mark.square()))
     error.check(is_on_field, "A mark is off the field.", code: "off_field")
     if marks.size > limit {
       fail error.new(422, "This farm has {limit} treatments a day.", code: "too_many_marks")
@@ -49,13 +48,13 @@ fn set_marks(
 fn warnings(state: State, seat: Seat, day: Day, marks: [Mark]) -> List<Mark> {
   // The harm to rule out: a trainee is warned off a mark that would have cleared trouble.
   claim every mark in result {
-    marks.has(mark) and seat.field_on(state, day).level(mark.x, mark.y, mark.trouble) == 0
+    marks.has(mark) and seat.field_on(state, day).at(mark.square(), mark.trouble) == 0
   }
 
   // Each wasted mark on a square that was seen from low is warned of.
   spec shots = seat.trainee.logbook.shots_on(day, seat.farm.setup.launch)
   claim every mark in marks {
-    square = Square { x: mark.x, y: mark.y }
+    square = mark.square()
     is_seen = any shot in shots { shot.height is :low and shot.sees(square) }
     if seat.farm.setup.grid.has(square) and is_seen {
       result.has(mark) == (seat.field_on(state, day).at(square, mark.trouble) == 0)
@@ -66,7 +65,7 @@ fn warnings(state: State, seat: Seat, day: Day, marks: [Mark]) -> List<Mark> {
   (grid, readings) = (seat.farm.setup.grid, access.readings(state, seat, day))
   spec field = seat.field_on(state, day)
   prove every mark in marks {
-    square = Square { x: mark.x, y: mark.y }
+    square = mark.square()
     is_seen = any shot in shots { shot.height is :low and shot.sees(square) }
     is_clean = field.at(square, mark.trouble) == 0
     if readings.any(reading => reading.rules_out(mark, grid)) {
