@@ -11,6 +11,7 @@ import ./flight { FlightPath, Refusal, Wind }
 import ./grid { Square }
 import ./season { Day }
 import ./state { database, State }
+import ./track
 
 pub fn add_routes(edit router: http.Router<Text>) {
   router.read("POST /farms/:farm/days/:day/quote", quote)
@@ -34,7 +35,7 @@ fn quote(caller: SignedIn<Text>, request: Request, farm: Str, day: Day, plan: Pl
     Quote {
       joules_used,
       joules_left: setup.battery.joules - joules_used,
-      squares_seen: camera.coverage(setup.grid, camera.shots_of(setup.launch, plan.path)),
+      squares_seen: camera.coverage(setup.grid, track.shots_of(setup.launch, plan.path)),
       refusal: conditions.refusal(plan.path),
     }
   })
@@ -102,7 +103,7 @@ fn report(state: State, seat: Seat, day: Day) -> FlightReport {
   // It's about that day's saved flight, in that day's wind, over that day's field.
   claim if succeeds {
     (rules, flown) = (seat.farm.setup, result.path)
-    shots = camera.shots_of(rules.launch, flown)
+    shots = track.shots_of(rules.launch, flown)
     seat.trainee.logbook.flights.get(day) == flown
       and result.joules_used == rules.conditions(day).joules(flown)
       and result.joules_used + result.joules_left == rules.battery.joules
@@ -121,7 +122,7 @@ fn report(state: State, seat: Seat, day: Day) -> FlightReport {
     path,
     joules_used,
     joules_left: setup.battery.joules - joules_used,
-    squares_seen: camera.coverage(setup.grid, camera.shots_of(setup.launch, path)),
+    squares_seen: camera.coverage(setup.grid, track.shots_of(setup.launch, path)),
     maps: Maps { dry: chart.map(:dry), weeds: chart.map(:weeds) },
     readings,
   }
@@ -141,7 +142,7 @@ pub proof fn a_report_ignores_the_unseen(
   require seat_a.trainee.logbook.flights.get(day) == path
   require seat_b.trainee.logbook.flights.get(day) == path
   require every square: Square, trouble: Trouble {
-    if any shot in camera.shots_of(seat_a.farm.setup.launch, path) { shot.sees(square) } {
+    if any shot in track.shots_of(seat_a.farm.setup.launch, path) { shot.sees(square) } {
       seat_a.field_on(a, day).at(square, trouble) == seat_b.field_on(b, day).at(square, trouble)
     }
   }
@@ -153,6 +154,6 @@ pub proof fn a_report_ignores_the_unseen(
   camera.readings_ignore_the_unseen(
     seat_a.field_on(a, day),
     seat_b.field_on(b, day),
-    camera.shots_of(seat_a.farm.setup.launch, path),
+    track.shots_of(seat_a.farm.setup.launch, path),
   )
 }

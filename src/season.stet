@@ -4,6 +4,7 @@ import ./camera { Shot }
 import ./field { Field, Mark, Patch, Trouble }
 import ./flight { Battery, Conditions, FlightPath, Wind }
 import ./grid { Grid, Square }
+import ./track
 
 pub const max_days = 30
 
@@ -57,13 +58,13 @@ pub data Logbook { flights: Map<Day, FlightPath> = Map(), marks: Map<Day, Set<Ma
 // Returns no shots for a day without a flight.
 pub fn Logbook.shots_on(self, day: Day, launch: Square) -> List<Shot> {
   claim if @flights.get(day) is some(flown) {
-    result == camera.shots_of(launch, flown)
+    result == track.shots_of(launch, flown)
   } else {
     result.is_empty()
   }
 
   path = @flights.get(day) else return []
-  camera.shots_of(launch, path)
+  track.shots_of(launch, path)
 }
 
 // Returns how many different squares the season's flights have seen.

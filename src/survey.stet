@@ -6,6 +6,7 @@ import ./field { Field, Trouble }
 import ./finding { finding_at }
 import ./flight { Conditions, FlightPath, Waypoint }
 import ./grid { Square }
+import ./track
 
 // `path` is empty for a trial that stayed on the ground.
 pub data Summary is Json {
@@ -31,7 +32,7 @@ pub data Survey { chart: Chart, summary: Summary }
 pub fn Survey.of(conditions: Conditions, field: Field, path: FlightPath?) -> Survey {
   // These are the figures and readings that a flight's report claims to have.
   claim if path is some(flown) {
-    taken = camera.shots_of(conditions.launch, flown)
+    taken = track.shots_of(conditions.launch, flown)
     result.summary.path == flown
       and result.summary.joules_used == conditions.joules(flown)
       and result.summary.squares_seen == camera.coverage(field.grid, taken)
@@ -46,7 +47,7 @@ pub fn Survey.of(conditions: Conditions, field: Field, path: FlightPath?) -> Sur
   claim result.summary.spotted + result.summary.too_faint + result.summary.unseen
     == all_trouble(field)
 
-  shots: List<Shot> = path.map(flown => camera.shots_of(conditions.launch, flown)) else []
+  shots: List<Shot> = path.map(flown => track.shots_of(conditions.launch, flown)) else []
   chart = Chart.of(field.grid, camera.readings(field, shots))
   var spotted = 0, too_faint = 0, unseen = 0, false_alarms = 0
   squares = field.grid.squares()

@@ -1,6 +1,6 @@
 // The path that a flight would have taken if it had all been at one height.
-import ./camera
 import ./flight { Conditions, FlightPath, Height, Waypoint }
+import ./track
 
 // Returns the same waypoints at `height`, turning back early if they'd be refused. It's none if the
 // drone has to stay on the ground.
@@ -25,7 +25,7 @@ pub fn path_at(conditions: Conditions, flown: FlightPath, height: Height) -> Fli
 
   // A leg's squares zigzag about its line, so a farther one can cost less than a nearer one.
   next_leg = flight.round_trip(conditions.launch, planned)[kept]
-  for shot in reverse camera.shots_along(next_leg) {
+  for shot in reverse track.shots_along(next_leg) {
     path: FlightPath = planned[..kept] + [Waypoint { x: shot.square.x, y: shot.square.y, height }]
     if shot.square != next_leg.from and conditions.refusal(path) is none { return path }
   }
