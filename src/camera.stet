@@ -3,7 +3,7 @@
 // At each height the field is cut into tiles, counted from its northwest corner. The camera has
 // three pixels by three, which take in the tile beneath the drone and the eight around it.
 import json { Json }
-import ./field { Field, Level, Mark, Trouble }
+import ./field { Field, Level, Trouble }
 import ./flight { Height }
 import ./grid { Grid, max_side, Square }
 
@@ -13,9 +13,9 @@ pub data Shot { square: Square, height: Height }
 // The camera can take in one tile beyond each edge of the largest field.
 type TileNumber = Int where -1 <= it <= max_side
 
-data Tile { height: Height, column: TileNumber, row: TileNumber }
+pub data Tile { height: Height, column: TileNumber, row: TileNumber }
 
-fn tile_at(square: Square, height: Height) -> Tile {
+pub fn tile_at(square: Square, height: Height) -> Tile {
   Tile { height, column: square.x / height.tile_side, row: square.y / height.tile_side }
 }
 
@@ -86,24 +86,12 @@ pub fn coverage(grid: Grid, shots: [Shot]) -> Int {
 // The average levels in the tile whose northwest square is at x and y, to the nearest whole level.
 pub data Reading is Json { x: Int, y: Int, side: Int, dry: Level, weeds: Level }
 
-// Whether this reading shows that the mark's square has none of its trouble. A 0 isn't enough,
-// since an average of three squares or more rounds one level of 1 down to 0.
-pub fn Reading.rules_out(self, mark: Mark, grid: Grid) -> Bool {
-  (width, height) = (min(@side, grid.width - @x), min(@side, grid.height - @y))
-  level = match mark.trouble {
-    :dry => @dry
-    :weeds => @weeds
-  }
-
-  @x <= mark.x < @x + width and @y <= mark.y < @y + height and level == 0 and width * height <= 2
-}
-
 // Returns one reading for each tile that was seen, with the finest first.
 pub fn readings(field: Field, shots: [Shot]) -> List<Reading> {
   tiles_seen(field.grid, shots).map(tile => read_tile(field, tile))
 }
 
-fn tiles_seen(grid: Grid, shots: [Shot]) -> List<Tile> {
+pub fn tiles_seen(grid: Grid, shots: [Shot]) -> List<Tile> {
   claim every tile in result { not tile.squares(grid).is_empty() }
   claim every tile in result {
     any shot in shots { shot.takes_in(tile) }
@@ -139,12 +127,12 @@ fn tiles_seen(grid: Grid, shots: [Shot]) -> List<Tile> {
   tiles
 }
 
-spec fn Tile.starts_on(self, grid: Grid) -> Bool {
+pub spec fn Tile.starts_on(self, grid: Grid) -> Bool {
   0 <= @column * @height.tile_side < grid.width and 0 <= @row * @height.tile_side < grid.height
 }
 
 // Returns those of the tile's squares that are on the field.
-fn Tile.squares(self, grid: Grid) -> List<Square> {
+pub fn Tile.squares(self, grid: Grid) -> List<Square> {
   claim every square in result { grid.has(square) and tile_at(square, @height) == self }
   claim if @starts_on(grid) { not result.is_empty() }
   claim every square: Square {
@@ -173,7 +161,7 @@ fn Tile.squares(self, grid: Grid) -> List<Square> {
   squares
 }
 
-fn read_tile(field: Field, tile: Tile) -> Reading {
+pub fn read_tile(field: Field, tile: Tile) -> Reading {
   (side, squares) = (tile.height.tile_side, tile.squares(field.grid))
   Reading {
     x: tile.column * side,
@@ -212,48 +200,6 @@ proof fn same_levels_same_average(a: Field, b: Field, squares: [Square], trouble
   require every square in squares { a.at(square, trouble) == b.at(square, trouble) }
 
   claim average(a, squares, trouble) == average(b, squares, trouble)
-}
-
-// The harm to rule out: a reading rules out trouble that's really there.
-pub proof fn what_is_ruled_out_is_absent(field: Field, shots: [Shot], mark: Mark) {
-  claim if readings(field, shots).any(reading => reading.rules_out(mark, field.grid)) {
-    field.at(mark.square(), mark.trouble) == 0
-  }
-
-  square = mark.square()
-  prove every tile in tiles_seen(field.grid, shots) {
-    if read_tile(field, tile).rules_out(mark, field.grid) { field.at(square, mark.trouble) == 0 }
-  } by {
-    one_tile_is_right(field, tile, mark)
-  }
-}
-
-proof fn one_tile_is_right(field: Field, tile: Tile, mark: Mark) {
-  require tile.starts_on(field.grid)
-  claim if read_tile(field, tile).rules_out(mark, field.grid) {
-    field.at(mark.square(), mark.trouble) == 0
-  }
-
-  if read_tile(field, tile).rules_out(mark, field.grid) {
-    squares = tile.squares(field.grid)
-    prove squares.has(mark.square())
-  }
-}
-
-// A low shot leaves no doubt about a clean square that it sees.
-pub proof fn a_low_shot_rules_out_what_is_absent(field: Field, shots: [Shot], mark: Mark) {
-  spec square = mark.square()
-  spec is_seen = any shot in shots { shot.height is :low and shot.sees(square) }
-  claim if field.grid.has(square) and is_seen and field.at(square, mark.trouble) == 0 {
-    readings(field, shots).any(reading => reading.rules_out(mark, field.grid))
-  }
-
-  if field.grid.has(square) and is_seen and field.at(square, mark.trouble) == 0 {
-    tile = tile_at(square, :low)
-    prove tiles_seen(field.grid, shots).has(tile)
-    prove tile.squares(field.grid) == [square]
-    prove read_tile(field, tile).rules_out(mark, field.grid)
-  }
 }
 
 // Passing again over ground that has been seen, at any height, adds nothing to the coverage.

@@ -1,8 +1,7 @@
 import ./field { Patch }
+import ./samples { shot_at }
 
 const small_grid = Grid { width: 14, height: 9 }
-
-fn shot_at(x: Int, y: Int, height: Height) -> Shot { Shot { square: Square { x, y }, height } }
 
 fn one_weed(x: Int, y: Int, level: Level) -> Field {
   Field.healthy(small_grid).seeded(Patch { trouble: :weeds, x, y, radius: 0, level })
@@ -52,38 +51,4 @@ test "the readings cover just the squares that count as seen" (grid: Grid, shots
   }
 
   expect covered.size == coverage(grid, shots)
-}
-
-// Returns a map of the weeds that one shot rules out.
-fn ruled_out(field: Field, shot: Shot) -> List<Text> {
-  taken = readings(field, [shot])
-  field.grid.draw(Square { x, y } => {
-    mark = Mark { trouble: :weeds, x, y }
-    if taken.any(reading => reading.rules_out(mark, field.grid)) { '.' } else { '?' }
-  })
-}
-
-test "a low shot rules out trouble on each clean square in view" {
-  field = Field.healthy(Grid { width: 5, height: 4 })
-    .seeded(Patch { trouble: :weeds, x: 2, y: 1, radius: 0, level: 1 })
-    .seeded(Patch { trouble: :dry, x: 1, y: 1, radius: 0, level: 9 })
-  expect ruled_out(field, shot_at(1, 1, :low)) == ["...??", "..???", "...??", "?????"]
-}
-
-test "a higher shot rules out trouble only where the edge cuts a tile to one or two squares" {
-  field = Field.healthy(Grid { width: 5, height: 5 })
-  expect ruled_out(field, shot_at(2, 2, :medium)) == ["????.", "????.", "????.", "????.", "....."]
-  expect ruled_out(field, shot_at(2, 2, :high)) == ["?????", "?????", "?????", "?????", "????."]
-}
-
-test "a reading of 0 rules out trouble just when the faintest would have shown" {
-  grid = Grid { width: each(4..8), height: each(4..8) }
-  shots = [shot_at(3, 3, each(Height.all))]
-  for Square { x, y } in grid.squares() {
-    (clean, mark) = (Field.healthy(grid), Mark { trouble: :dry, x, y })
-    faint = clean.seeded(Patch { trouble: :dry, x, y, radius: 0, level: 1 })
-    expect readings(clean, shots).any(reading => reading.rules_out(mark, grid))
-      == (readings(faint, shots) != readings(clean, shots))
-    expect not readings(faint, shots).any(reading => reading.rules_out(mark, grid))
-  }
 }

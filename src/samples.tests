@@ -1,7 +1,8 @@
-// Outbreaks, marks and farms that several test files use. drawn.tests has those that are random.
+// Outbreaks, marks, shots and farms that several test files use. drawn.tests has random seasons.
 import json { Json }
+import ./camera { Shot }
 import ./field { Level, Mark, Patch, Radius, Trouble }
-import ./flight { Battery, Wind }
+import ./flight { Battery, Height, Wind }
 import ./grid { Grid, Square }
 import ./season { Day, Logbook, Outbreak, Outbreaks, Setup }
 
@@ -25,6 +26,8 @@ pub fn dry_mark(x: Int, y: Int) -> Mark { Mark { trouble: :dry, x, y } }
 pub fn add_mark(edit logbook: Logbook, day: Day, mark: Mark) {
   logbook.marks.get_or_insert(day, Set()).add(mark)
 }
+
+pub fn shot_at(x: Int, y: Int, height: Height) -> Shot { Shot { square: Square { x, y }, height } }
 
 // What an instructor sends to create a farm.
 pub data NewFarm is Json { name: Text, setup: Setup, outbreaks: Outbreaks }
