@@ -1,8 +1,8 @@
 // Who may see and do what. Handlers reach a farm only through these functions.
 import error
 import server/private_rows
-import ./camera { Reading }
 import ./field { Field }
+import ./readings { Reading }
 import ./season { Day, Outbreaks }
 import ./state { Farm, State, Trainee }
 
@@ -119,14 +119,14 @@ pub spec fn Seat.field_on(self, state: State, day: Day) -> Field {
 // Returns what the trainee's saved flight saw on that day. It takes no path, so no route can get
 // readings for a flight that wasn't flown.
 pub fn readings(state: State, seat: Seat, day: Day) -> List<Reading> {
-  claim result == camera.readings(
+  claim result == readings.of(
     seat.field_on(state, day),
     seat.trainee.logbook.shots_on(day, seat.farm.setup.launch),
   )
 
   (setup, logbook) = (seat.farm.setup, seat.trainee.logbook)
   fields = logbook.fields_through(day, setup, hidden_outbreaks(state, seat.farm_id))
-  camera.readings(fields[day - 1], logbook.shots_on(day, setup.launch))
+  readings.of(fields[day - 1], logbook.shots_on(day, setup.launch))
 }
 
 fn hidden_outbreaks(state: State, farm_id: Str) -> Outbreaks {

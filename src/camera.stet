@@ -1,9 +1,7 @@
-// What the camera sees, and what it reports.
+// What the camera has in view, and how much of the field that covers.
 //
 // At each height the field is cut into tiles, counted from its northwest corner. The camera has
 // three pixels by three, which take in the tile beneath the drone and the eight around it.
-import json { Json }
-import ./field { Field, Level, Trouble }
 import ./flight { Height }
 import ./grid { Grid, max_side, Square }
 
@@ -32,7 +30,7 @@ pub spec fn Shot.sees(self, square: Square) -> Bool {
 }
 
 // The tiles that some shots took in. Those near an edge may be partly or wholly off the field.
-pub type View { is_seen: List<Bool> }
+type View { is_seen: List<Bool> }
   claim @is_seen.size == 3 * tiles_across * tiles_across
 
 const tiles_across = max_side + 2
@@ -43,7 +41,7 @@ fn Tile.slot(self) -> Int {
 
 fn View.has_tile(self, tile: Tile) -> Bool { @is_seen[tile.slot()] }
 
-pub fn View.of(shots: [Shot]) -> View {
+fn View.of(shots: [Shot]) -> View {
   claim every tile: Tile {
     result.has_tile(tile) == any shot in shots { shot.takes_in(tile) }
   }
@@ -67,7 +65,7 @@ fn View.add(edit self, shot: Shot) {
   }
 }
 
-pub fn View.has(self, square: Square) -> Bool {
+fn View.has(self, square: Square) -> Bool {
   Height.all.any(height => @has_tile(tile_at(square, height)))
 }
 
@@ -83,14 +81,7 @@ pub fn coverage(grid: Grid, shots: [Shot]) -> Int {
   grid.squares().count(square => view.has(square))
 }
 
-// The average levels in the tile whose northwest square is at x and y, to the nearest whole level.
-pub data Reading is Json { x: Int, y: Int, side: Int, dry: Level, weeds: Level }
-
-// Returns one reading for each tile that was seen, with the finest first.
-pub fn readings(field: Field, shots: [Shot]) -> List<Reading> {
-  tiles_seen(field.grid, shots).map(tile => read_tile(field, tile))
-}
-
+// Returns each tile in view that has a square on the field, with the finest first.
 pub fn tiles_seen(grid: Grid, shots: [Shot]) -> List<Tile> {
   claim every tile in result { not tile.squares(grid).is_empty() }
   claim every tile in result {
@@ -159,47 +150,6 @@ pub fn Tile.squares(self, grid: Grid) -> List<Square> {
   }
 
   squares
-}
-
-pub fn read_tile(field: Field, tile: Tile) -> Reading {
-  (side, squares) = (tile.height.tile_side, tile.squares(field.grid))
-  Reading {
-    x: tile.column * side,
-    y: tile.row * side,
-    side,
-    dry: average(field, squares, :dry),
-    weeds: average(field, squares, :weeds),
-  }
-}
-
-fn average(field: Field, squares: [Square], trouble: Trouble) -> Level {
-  require not squares.is_empty()
-
-  total = squares.sum(square => Int(field.level(square, trouble)))
-  (2 * total + squares.size) / (2 * squares.size)
-}
-
-// Two fields that differ only outside the camera's view give the same readings.
-pub proof fn readings_ignore_the_unseen(a: Field, b: Field, shots: [Shot]) {
-  require a.grid == b.grid
-  require every square: Square, trouble: Trouble {
-    if any shot in shots { shot.sees(square) } { a.at(square, trouble) == b.at(square, trouble) }
-  }
-
-  claim readings(a, shots) == readings(b, shots)
-
-  tiles = tiles_seen(a.grid, shots)
-  prove every tile in tiles { read_tile(a, tile) == read_tile(b, tile) } by {
-    same_levels_same_average(a, b, tile.squares(a.grid), :dry)
-    same_levels_same_average(a, b, tile.squares(a.grid), :weeds)
-  }
-}
-
-proof fn same_levels_same_average(a: Field, b: Field, squares: [Square], trouble: Trouble) {
-  require not squares.is_empty()
-  require every square in squares { a.at(square, trouble) == b.at(square, trouble) }
-
-  claim average(a, squares, trouble) == average(b, squares, trouble)
 }
 
 // Passing again over ground that has been seen, at any height, adds nothing to the coverage.

@@ -1,7 +1,7 @@
 // A flight's readings, laid out square by square. It's made from the readings alone.
-import ./camera { Reading }
 import ./field { Level, Levels, Trouble }
 import ./grid { Grid, Square }
+import ./readings { Reading }
 
 pub type Chart { grid: Grid, rows: List<List<Levels?>> }
 

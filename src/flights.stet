@@ -4,11 +4,12 @@ import json { Json }
 import server/http { Created, Reply, Request, Response, SignedIn }
 import server/verbs { Verbs }
 import ./access { Seat }
-import ./camera { Reading }
+import ./camera
 import ./chart { Chart }
 import ./field { Maps, Trouble }
 import ./flight { FlightPath, Refusal, Wind }
 import ./grid { Square }
+import ./readings { Reading }
 import ./season { Day }
 import ./state { database, State }
 import ./track
@@ -108,7 +109,7 @@ fn report(state: State, seat: Seat, day: Day) -> FlightReport {
       and result.joules_used == rules.conditions(day).joules(flown)
       and result.joules_used + result.joules_left == rules.battery.joules
       and result.squares_seen == camera.coverage(rules.grid, shots)
-      and result.readings == camera.readings(seat.field_on(state, day), shots)
+      and result.readings == readings.of(seat.field_on(state, day), shots)
   }
 
   setup = seat.farm.setup
@@ -151,7 +152,7 @@ pub proof fn a_report_ignores_the_unseen(
     if report(b, seat_b, day) returns second { first == second }
   }
 
-  camera.readings_ignore_the_unseen(
+  readings.readings_ignore_the_unseen(
     seat_a.field_on(a, day),
     seat_b.field_on(b, day),
     track.shots_of(seat_a.farm.setup.launch, path),

@@ -1,11 +1,11 @@
 // A slow, plain version of the game, written from README.md. It uses the program's records but none
 // of its functions or figures, so that one slip can't change both.
-import ./camera { Reading }
 import ./debrief { Debrief, FlightDebrief, OutbreakDebrief, SpottedOn }
 import ./field { Maps, Mark, Trouble }
 import ./flight { Height, Waypoint, Wind }
 import ./grid { Grid }
 import ./harvest { Harvest }
+import ./readings { Reading }
 import ./replay { ReplayDay, Tally }
 import ./season { Logbook, Outbreak, Outbreaks, Setup }
 import ./survey { Summary }

@@ -1,11 +1,11 @@
 // A finished season, day by day: what was really there, and what the trainee made of it.
 import json { Json }
-import ./camera
 import ./chart { Chart }
 import ./field { Field, Maps, Mark, Trouble }
 import ./finding { Finding, finding_at }
 import ./flight { Waypoint }
 import ./grid { Square }
+import ./readings
 import ./season { Day, Logbook, Outbreaks, Setup }
 
 // What became of one kind of trouble on one square, on one day.
@@ -33,7 +33,7 @@ pub fn frames(logbook: Logbook, setup: Setup, outbreaks: Outbreaks) -> List<Fram
   fields = logbook.fields_through(setup.days, setup, outbreaks)
   List.filled_by(setup.days, i => {
     (day, field) = (i + 1, fields[i])
-    chart = Chart.of(setup.grid, camera.readings(field, logbook.shots_on(day, setup.launch)))
+    chart = Chart.of(setup.grid, readings.of(field, logbook.shots_on(day, setup.launch)))
     path: List<Waypoint> = if logbook.flights.get(day) is some(flown) { flown } else { [] }
     Frame { day, path, field, chart, marks: logbook.marks_on(day) }
   })

@@ -6,6 +6,7 @@ import ./field { Field, Trouble }
 import ./finding { finding_at }
 import ./flight { Conditions, FlightPath, Waypoint }
 import ./grid { Square }
+import ./readings
 import ./track
 
 // `path` is empty for a trial that stayed on the ground.
@@ -36,7 +37,7 @@ pub fn Survey.of(conditions: Conditions, field: Field, path: FlightPath?) -> Sur
     result.summary.path == flown
       and result.summary.joules_used == conditions.joules(flown)
       and result.summary.squares_seen == camera.coverage(field.grid, taken)
-      and result.chart == Chart.of(field.grid, camera.readings(field, taken))
+      and result.chart == Chart.of(field.grid, readings.of(field, taken))
   } else {
     result.summary.path.is_empty()
       and result.summary.joules_used == 0
@@ -48,7 +49,7 @@ pub fn Survey.of(conditions: Conditions, field: Field, path: FlightPath?) -> Sur
     == all_trouble(field)
 
   shots: List<Shot> = path.map(flown => track.shots_of(conditions.launch, flown)) else []
-  chart = Chart.of(field.grid, camera.readings(field, shots))
+  chart = Chart.of(field.grid, readings.of(field, shots))
   var spotted = 0, too_faint = 0, unseen = 0, false_alarms = 0
   squares = field.grid.squares()
   for i, square in squares {

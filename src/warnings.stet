@@ -1,8 +1,9 @@
 // Which of a trainee's marks they're warned of, and why a warning is never wrong.
 import ./access { Seat }
-import ./camera { Reading, Shot, Tile }
+import ./camera { Shot, Tile }
 import ./field { Field, Levels, Mark }
 import ./grid { Grid }
+import ./readings { Reading }
 import ./season { Day }
 import ./state { State }
 
@@ -72,13 +73,13 @@ pub proof fn warnings_show_only_the_readings(
 
 // The harm to rule out: a reading rules out trouble that's really there.
 proof fn what_is_ruled_out_is_absent(field: Field, shots: [Shot], mark: Mark) {
-  claim if camera.readings(field, shots).any(reading => rules_out(reading, mark, field.grid)) {
+  claim if readings.of(field, shots).any(reading => rules_out(reading, mark, field.grid)) {
     field.at(mark.square(), mark.trouble) == 0
   }
 
   square = mark.square()
   prove every tile in camera.tiles_seen(field.grid, shots) {
-    if rules_out(camera.read_tile(field, tile), mark, field.grid) {
+    if rules_out(readings.read_tile(field, tile), mark, field.grid) {
       field.at(square, mark.trouble) == 0
     }
   } by {
@@ -88,11 +89,11 @@ proof fn what_is_ruled_out_is_absent(field: Field, shots: [Shot], mark: Mark) {
 
 proof fn one_tile_is_right(field: Field, tile: Tile, mark: Mark) {
   require tile.starts_on(field.grid)
-  claim if rules_out(camera.read_tile(field, tile), mark, field.grid) {
+  claim if rules_out(readings.read_tile(field, tile), mark, field.grid) {
     field.at(mark.square(), mark.trouble) == 0
   }
 
-  if rules_out(camera.read_tile(field, tile), mark, field.grid) {
+  if rules_out(readings.read_tile(field, tile), mark, field.grid) {
     squares = tile.squares(field.grid)
     prove squares.has(mark.square())
   }
@@ -103,13 +104,13 @@ proof fn a_low_shot_rules_out_what_is_absent(field: Field, shots: [Shot], mark: 
   spec square = mark.square()
   spec is_seen = any shot in shots { shot.height is :low and shot.sees(square) }
   claim if field.grid.has(square) and is_seen and field.at(square, mark.trouble) == 0 {
-    camera.readings(field, shots).any(reading => rules_out(reading, mark, field.grid))
+    readings.of(field, shots).any(reading => rules_out(reading, mark, field.grid))
   }
 
   if field.grid.has(square) and is_seen and field.at(square, mark.trouble) == 0 {
     tile = camera.tile_at(square, :low)
     prove camera.tiles_seen(field.grid, shots).has(tile)
     prove tile.squares(field.grid) == [square]
-    prove rules_out(camera.read_tile(field, tile), mark, field.grid)
+    prove rules_out(readings.read_tile(field, tile), mark, field.grid)
   }
 }

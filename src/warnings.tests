@@ -5,7 +5,7 @@ import ./samples { dry_mark, shot_at, weeds_mark }
 
 // Returns a map of the weeds that one shot rules out.
 fn ruled_out(field: Field, shot: Shot) -> List<Text> {
-  taken = camera.readings(field, [shot])
+  taken = readings.of(field, [shot])
   field.grid.draw(Square { x, y } => {
     mark = weeds_mark(x, y)
     if taken.any(reading => rules_out(reading, mark, field.grid)) { '.' } else { '?' }
@@ -31,8 +31,8 @@ test "a reading of 0 rules out trouble just when the faintest would have shown" 
   for Square { x, y } in grid.squares() {
     (clean, mark) = (Field.healthy(grid), dry_mark(x, y))
     faint = clean.seeded(Patch { trouble: :dry, x, y, radius: 0, level: 1 })
-    expect camera.readings(clean, shots).any(reading => rules_out(reading, mark, grid))
-      == (camera.readings(faint, shots) != camera.readings(clean, shots))
-    expect not camera.readings(faint, shots).any(reading => rules_out(reading, mark, grid))
+    expect readings.of(clean, shots).any(reading => rules_out(reading, mark, grid))
+      == (readings.of(faint, shots) != readings.of(clean, shots))
+    expect not readings.of(faint, shots).any(reading => rules_out(reading, mark, grid))
   }
 }
