@@ -72,7 +72,7 @@ pub proof fn warnings_show_only_the_readings(
 }
 
 // The harm to rule out: a reading rules out trouble that's really there.
-proof fn what_is_ruled_out_is_absent(field: Field, shots: [Shot], mark: Mark) {
+pub proof fn what_is_ruled_out_is_absent(field: Field, shots: [Shot], mark: Mark) {
   claim if readings.of(field, shots).any(reading => rules_out(reading, mark, field.grid)) {
     field.at(mark.square(), mark.trouble) == 0
   }
@@ -100,7 +100,7 @@ proof fn one_tile_is_right(field: Field, tile: Tile, mark: Mark) {
 }
 
 // A low shot leaves no doubt about a clean square that it sees.
-proof fn a_low_shot_rules_out_what_is_absent(field: Field, shots: [Shot], mark: Mark) {
+pub proof fn a_low_shot_rules_out_what_is_absent(field: Field, shots: [Shot], mark: Mark) {
   spec square = mark.square()
   spec is_seen = any shot in shots { shot.height is :low and shot.sees(square) }
   claim if field.grid.has(square) and is_seen and field.at(square, mark.trouble) == 0 {
