@@ -1,8 +1,6 @@
 import ./field { Field }
 import ./readings
-import ./samples { shot_at }
-
-const small_grid = Grid { width: 14, height: 9 }
+import ./samples { shot_at, small_grid }
 
 test "a higher shot covers more, in nine coarser readings" {
   grid = Grid { width: 20, height: 20 }

@@ -1,8 +1,6 @@
 import ./field { Patch }
 import ./grid { Grid }
-import ./samples { shot_at }
-
-const small_grid = Grid { width: 14, height: 9 }
+import ./samples { shot_at, small_grid }
 
 fn one_weed(x: Int, y: Int, level: Level) -> Field {
   Field.healthy(small_grid).seeded(Patch { trouble: :weeds, x, y, radius: 0, level })

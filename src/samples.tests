@@ -27,6 +27,9 @@ pub fn add_mark(edit logbook: Logbook, day: Day, mark: Mark) {
   logbook.marks.get_or_insert(day, Set()).add(mark)
 }
 
+// Its edges cut some tiles short.
+pub const small_grid = Grid { width: 14, height: 9 }
+
 pub fn shot_at(x: Int, y: Int, height: Height) -> Shot { Shot { square: Square { x, y }, height } }
 
 // What an instructor sends to create a farm.
