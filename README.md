@@ -1,18 +1,31 @@
 # Scout the Field
 
-A season-long game for crop drone trainees, as an HTTP service. An instructor seeds a farm with dry
-patches and weeds. Each day a trainee flies one path on a limited battery, studies the readings, and
-marks squares for treatment, while the trouble keeps growing. At the end they see their harvest
-beside a replay of what they missed, and a debrief of what each other height would have found.
+Scout the Field is an HTTP service that teaches crop drone trainees when a quick high pass beats a slow
+low one. It's a game that lasts a season. An instructor seeds a farm with dry patches and weeds. Each
+day a trainee flies one path on a limited battery, studies the readings, and marks squares for
+treatment, while the trouble keeps growing. At the end they see their harvest beside a replay of what
+they missed, and a debrief of what each other height would have found.
 
 ## Run it
+
+Build the server and start it:
 
     stet build
     tmp/main
 
-It listens on 127.0.0.1:8080 and keeps its data in data/. Set HOST, PORT or DATA to change those.
+It reads these settings from the environment:
 
-Here is a season of two days. Ida is the instructor, and Ann is her trainee.
+| Setting | What it says | Default |
+|-|-|-|
+| `HOST` | The address to listen on | 127.0.0.1 |
+| `PORT` | The port to listen on | 8080 |
+| `DATA` | The folder for its data | data |
+| `HOSTS` | The names that it's reached by, such as farm.example.com. Any other name with a dot then gets 421, though an IP address doesn't | Any name |
+
+## Play a season
+
+Run these in another terminal, in the project's folder, while the server's data is still empty. Ida is
+the instructor. She hides five squares of weeds around (10, 2), and enrolls Ann.
 
 ```sh
 url=http://127.0.0.1:8080
@@ -23,25 +36,75 @@ ann="Authorization: Bearer $(join ann)"
 
 farm=$url/farms/$(curl -s $url/farms -H "$ida" --json '{
   "name": "North field",
-  "setup": {"grid": {"width": 16, "height": 8}, "launch": {"x": 0, "y": 0}, "days": 2},
-  "outbreaks": [
-    {"patch": {"trouble": "weeds", "x": 10, "y": 2, "radius": 1, "level": 4}},
-    {"day": 2, "patch": {"trouble": "dry", "x": 3, "y": 6, "radius": 0, "level": 2}}]}' | field id)
-curl -s $farm/trainees -H "$ida" --json '{"name": "ann"}'
-
-# A high pass finds roughly where the weeds are.
-curl -s $farm/days/1/flight -H "$ann" --json '{"path": [{"x": 12, "y": 3, "height": "high"}]}'
-curl -s $farm/days/1/end -H "$ida" -X POST
-
-# A low one finds the very squares.
-curl -s $farm/days/2/flight -H "$ann" --json '{"path": [{"x": 11, "y": 2, "height": "low"}]}'
-curl -s $farm/days/2/marks -H "$ann" -X PUT --json '{"marks": [{"trouble": "weeds", "x": 10, "y": 2}]}'
-curl -s $farm/days/2/end -H "$ida" -X POST
-
-curl -s $farm/trainees/me/harvest -H "$ann"
-curl -s $farm/trainees/me/harvest.svg -H "$ann" > tmp/harvest.svg
-curl -s $farm/trainees/me/debrief -H "$ann"
+  "setup": {"grid": {"width": 16, "height": 6}, "launch": {"x": 0, "y": 0}, "days": 5},
+  "outbreaks": [{"patch": {"trouble": "weeds", "x": 10, "y": 2, "radius": 1, "level": 2}}]}' | field id)
+curl -s $farm/trainees -H "$ida" --json '{"name": "ann"}' > /dev/null
 ```
+
+On the first day, Ann flies high to the middle of the field. `show` picks three things out of her
+report: the battery that she used, the squares that she saw, and her map of the weeds.
+
+```sh
+show() { grep -oE '"(joules_used|squares_seen)":[0-9]+|"weeds":\[[^]]*' | tr ',[' '\n\n' | tr -d '"'; }
+curl -s $farm/days/1/flight -H "$ann" --json '{"path": [{"x": 8, "y": 4, "height": "high"}]}' | show
+```
+```text
+joules_used:2530
+squares_seen:96
+weeds:
+........1111....
+........1111....
+........1111....
+........1111....
+................
+................
+```
+
+One cheap pass shows her the whole field, but only in blocks. The weeds are somewhere in those 16
+squares, and spraying them all would waste 11 treatments. So the next day she flies low over the block.
+
+```sh
+curl -s $farm/days/1/end -H "$ida" -X POST > /dev/null
+curl -s $farm/days/2/flight -H "$ann" --json '{"path": [{"x": 10, "y": 2, "height": "low"}]}' | show
+```
+```text
+joules_used:4394
+squares_seen:36
+weeds:
+.........???????
+..........3.????
+??.......333????
+???????...3.????
+????????????????
+????????????????
+```
+
+That takes more battery, and leaves most of the field out of view (`?`). But it shows the five squares
+exactly, and that they've grown to level 3. She sprays them, and Ida ends the season.
+
+```sh
+curl -s $farm/days/2/marks -H "$ann" -X PUT --json '{"marks": [
+  {"trouble": "weeds", "x": 10, "y": 1}, {"trouble": "weeds", "x": 9, "y": 2},
+  {"trouble": "weeds", "x": 10, "y": 2}, {"trouble": "weeds", "x": 11, "y": 2},
+  {"trouble": "weeds", "x": 10, "y": 3}]}' > /dev/null
+for day in 2 3 4 5; do curl -s $farm/days/$day/end -H "$ida" -X POST > /dev/null; done
+
+curl -s $farm/trainees/me/harvest -H "$ann" | grep -oE '"(score|untended_crop|full_crop)":[0-9]+'
+curl -s $farm/trainees/me/debrief -H "$ann" | grep -oE '"(saved_percent|best)":[^,}]+'
+curl -s $farm/trainees/me/harvest.svg -H "$ann" > tmp/harvest.svg
+```
+```text
+"score":9565
+"untended_crop":9452
+"full_crop":9600
+"saved_percent":76
+"best":"high"
+"best":"low"
+```
+
+Ann won back most of the crop that doing nothing would have lost. Her debrief tries each of her two
+flights at every height, and names the best for each: high to find the trouble, and then low to pin it
+down. Open tmp/harvest.svg to see the replay.
 
 ## The game
 
@@ -127,8 +190,8 @@ accented, so Æ and Þ come after Z.
 ## Routes
 
 `POST /join` and `POST /login` take a name and a password, and return the bearer token that the rest
-need. `POST /logout` and `DELETE /me` undo them. `:trainee` is a trainee's id, or `me`. An error is
-`{"error": code, "message": words}`.
+need, apart from `GET /healthz`. `POST /logout` and `DELETE /me` undo them. `:trainee` is a trainee's
+id, or `me`. An error is `{"error": code, "message": words}`.
 
 Any name that `/join` accepts can be enrolled, ignoring capitals. A name may be an email address, but
 **an address isn't checked,** so a stranger could have taken it. An instructor should ask each trainee
@@ -155,8 +218,10 @@ what name they signed up with.
 | `GET /farms/:farm/trainees/:trainee/debrief` | the same, at harvest | Tries each flight at each height |
 | `GET /farms/:farm/standings` | instructor, at harvest | Ranks the class |
 | `GET /farms/:farm/debrief` | instructor, at harvest | Counts the best heights, by trainee and by day |
+| `GET /healthz` | anyone, with no token | Answers `ok` while the server is up |
 
-A farm has 1 to 50 `outbreaks`, each with a `radius` of up to 8 squares, and a `setup`:
+A farm has a `name` of 1 to 80 characters, and 1 to 50 `outbreaks`. Each of those has a `patch` with a
+`radius` of up to 8 squares, and a `day`, which is 1 if it's left out. The farm's `setup` has these:
 
 | Field | Range | Default |
 |-|-|-|
