@@ -232,13 +232,13 @@ A farm has a `name` of 1 to 80 characters, and 1 to 50 `outbreaks`. Each of thos
 | `battery` | `joules` up to 100,000, and a smaller `reserve` | 15,000 and 3,000 |
 | `treatments_per_day` | 1 to 200 | 16 |
 
-## What's proved, and what isn't
+## What's proved
 
-The proofs trust the server library's store and sign-in, and cover the calls that return. They say
-nothing about a panic, or about how long a reply takes. The figures in the table of heights, and the
-levels at which trouble spreads, are only tested.
+`stet prove` proves the following. The proofs trust the server library's store and sign-in, and cover
+the calls that return. They say nothing about a panic, or about how long a reply takes. The next
+section says where each one stops.
 
-**Proved of every route:**
+These hold of every route:
 - No route can save a flight that doesn't get home with the reserve, in that day's wind.
 - No route can save a member's second flight of the day on a farm, even if they left or were removed in
   between, whichever release saved the first.
@@ -246,9 +246,7 @@ levels at which trouble spreads, are only tested.
   whole season when its trainee or its farm is removed.
 - Only a farm's instructor can change it or enroll anyone, and only a trainee can play their season.
 
-That the routes accept a valid request, and save just what was sent, is only tested.
-
-**Proved of the functions that the routes call:**
+These hold of the functions that the routes call:
 - **The battery.** A path on the field is accepted just when the round trip leaves the reserve. The
   trip visits each waypoint, and comes home at the last height. Each leg is charged for its climb,
   and then the fewest whole joules that get the drone there in that day's wind.
@@ -256,8 +254,7 @@ That the routes accept a valid request, and save just what was sent, is only tes
   one at each end of each leg, and one for every square of the way between.
 - **Readings.** A report gives the battery use, coverage and readings of that day's saved flight, over
   that trainee's field on that day. That day's levels outside the camera's view can't change it, and
-  nothing in the field can get it refused. That each tile in view has a reading, the readings' values,
-  and the maps made from them, are only tested.
+  nothing in the field can get it refused.
 - **Coverage,** of a flight or a season, is the number of the field's squares that at least one
   picture saw, so passing over seen ground again adds nothing.
 - **The field.** Patches break out, marks are treated, and trouble grows and spreads, in that order.
@@ -266,40 +263,53 @@ That the routes accept a valid request, and save just what was sent, is only tes
   there.
 - **Warnings.** A warning is always one of the marks sent, and one that would be wasted. Every wasted
   mark on a square that the day's flight saw from `low` is warned of. Warnings tell a trainee nothing
-  about the field that their readings haven't. It's only tested that they come in the marks' order,
-  that tiles cut short by the edge give them too, and that they change no mark or score.
+  about the field that their readings haven't.
 - **Who sees what.** Looking up a season gives the named trainee's, to them and their instructor and
   to nobody else. A farm's outbreaks go to its instructor, and to a trainee only at harvest. The one
   other way to the outbreaks returns a flight's readings.
 - **Who gets a debrief.** Only a trainee and their instructor can ask for that trainee's, and they
   get one just when the last day has ended. The class's is refused before then, and to anyone but the
-  instructor. That a debrief is made from the right trainee's season is only tested.
+  instructor.
 - **Trials.** In a trainee's debrief, a trial that takes off would have been accepted that day, and
   has the figures that really flying its path would have given. For the flight and each trial,
-  spotted, too faint and unseen add up to all the trouble in the field that day. Which of those a
-  square counts as is only tested.
+  spotted, too faint and unseen add up to all the trouble in the field that day.
 - **A trial's path** is all at one height, and keeps the most waypoints, from the first, that would be
-  accepted. Where it then turns back, and that the debrief's trials fly these paths, are only tested.
-- **The percent saved** is rounded down, and is null just when the untended crop is full. The score
-  and the crops that it's worked out from are only tested.
+  accepted.
+- **The percent saved** is rounded down, and is null just when the untended crop is full.
 
-That each route passes these functions the right caller, season and day, and sends what they return,
-is only tested.
+The limits of 50 farms for an instructor and 100 trainees on a farm aren't proved. They're checked on
+every write.
 
-**Only tested:**
-- The harvest, the replay, the standings and the rest of the debriefs: that each flight is listed with
-  each trial under its own height, `best`, the outbreaks' days and the class's counts. Whole drawn
-  seasons are compared with a plain version of the game in src/model.tests, both directly and through
-  the routes. A second trainee also really flies a drawn season's trials.
-- That no other reply or refusal gives away a hidden patch, or a classmate's flights and marks. The
-  same play is run with and without the secret, and the trainee's replies are compared.
-- That any name that sign-up accepts enrolls that member, and nobody else.
-- The picture. Each square's colors are read back from drawn seasons' maps, and compared with the
+## What's only tested
+
+`stet test --scripts` runs the tests. The proofs above leave these things to them:
+- **The routes.** It's only tested that a route accepts a valid request and saves just what was sent,
+  that it passes the proved functions the right caller, season and day, and that it sends what they
+  return.
+- **The figures.** The proofs take the table of heights, and the levels at which trouble spreads, as
+  the code gives them.
+- **Readings.** It's only tested that each tile in view has a reading, and that the readings' values
+  and the maps made from them are right.
+- **Warnings.** It's only tested that they come in the marks' order, that tiles cut short by the edge
+  give them too, and that they change no mark or score.
+- **Debriefs.** It's only tested that a debrief is made from the right trainee's season, and whether a
+  square counts as spotted, too faint or unseen.
+- **A trial's path.** It's only tested where a trial turns back after the waypoints that it keeps, and
+  that the debrief's trials fly these paths.
+- **The percent saved.** The score and the crops that it's worked out from are only tested.
+
+These have no proof at all:
+- **The harvest, the replay, the standings and the rest of the debriefs.** That includes listing each
+  flight with each trial under its own height, `best`, the outbreaks' days and the class's counts.
+  Whole drawn seasons are compared with a plain version of the game in src/model.tests, both directly
+  and through the routes. A second trainee also really flies a drawn season's trials.
+- **Secrets.** To test that no other reply or refusal gives away a hidden patch, or a classmate's
+  flights and marks, the same play is run with and without the secret, and the replies are compared.
+- **Names.** Drawn names test that any name that sign-up accepts enrolls that member, and nobody else.
+- **The picture.** Each square's colors are read back from drawn seasons' maps, and compared with the
   plain version's levels.
-- The lists and their pages, logging out, and deleting an account.
-- Requests that race, and what survives a crash or a failing disk. test/run.stet plays the largest
-  season with a full class on the built server.
-- That the largest class is debriefed within 10 seconds. It takes about 3.5. That needs an optimized
-  build, so run slow/full_class.sh to check it.
-
-**Checked on every write:** the limits of 50 farms for an instructor, and 100 trainees on a farm.
+- **Lists and accounts.** The tests page through the lists, log out and delete accounts.
+- **Races and crashes.** The tests race requests, and see what survives a crash or a failing disk.
+  test/run.stet plays the largest season with a full class on the built server.
+- **Speed.** The largest class has to be debriefed within 10 seconds, and takes about 3.5. That needs
+  an optimized build, so run slow/full_class.sh to check it.
