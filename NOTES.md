@@ -4,7 +4,7 @@
 1. My flight is refused unless it can get back to the launch point, in that day's wind, with the reserve intact. If it can, it isn't refused for its battery.
 2. My readings tell me nothing about squares outside the camera's view. Nothing else shows me the field before the harvest, and no debrief shows to anyone before then.
 3. However often I pass over a square, at whatever heights, it counts once toward my coverage.
-4. I get one flight a day, even if I leave and am enrolled again, whichever release saved my flight. Only a flight that an older release had already deleted, with its season, doesn't use up the day.
+4. I get one flight a day, even if I leave and am enrolled again, whichever release saved my flight. The one exception is a flight that an older release had already deleted, with its season.
 5. Only I can play my season, only I and my instructor can see it or its debrief, and only the instructor can change the farm. While I'm enrolled, nobody can take a flight back, or change a day that has ended.
 6. Trouble that I leave alone never shrinks, and trouble that I treat is cleared.
 7. A trial that takes off is a flight that I'd have been allowed that day, and gives just what really flying its path would have.
