@@ -97,11 +97,6 @@ pub fn tiles_seen(grid: Grid, shots: [Shot]) -> List<Tile> {
   var tiles = List<Tile>()
   for i, height in Height.all {
     for row in 0..grid.height.ceil_div(height.tile_side) {
-      invariant every it: Tile {
-        is_done = (Int(it.height), it.row) < (i, row)
-        if it.starts_on(grid) and view.has_tile(it) and is_done { tiles.has(it) }
-      }
-
       for column in 0..grid.width.ceil_div(height.tile_side) {
         invariant every it: Tile {
           is_done = (Int(it.height), it.row, it.column) < (i, row, column)

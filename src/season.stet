@@ -180,15 +180,6 @@ pub proof fn neglected_trouble_keeps_growing(
 
   if first < last {
     neglected_trouble_keeps_growing(logbook, grid, outbreaks, spot, first, last - 1)
-    square = spot.square()
-    yesterday = logbook.field_on(last - 1, grid, outbreaks)
-    evening = yesterday.treated(logbook.marks_on(last - 1))
-    prove evening.at(square, spot.trouble) == yesterday.at(square, spot.trouble)
-    prove if before > 0 {
-      evening.grown().at(square, spot.trouble) >= min(evening.at(square, spot.trouble) + 1, 9)
-    }
-
-    prove after >= evening.grown().at(square, spot.trouble)
   }
 }
 
@@ -207,7 +198,4 @@ pub proof fn treated_trouble_starts_over(
   }
 
   claim logbook.field_on(day + 1, grid, outbreaks).at(mark.square(), mark.trouble) <= 1
-
-  evening = logbook.field_on(day, grid, outbreaks).treated(logbook.marks_on(day))
-  prove evening.grown().at(mark.square(), mark.trouble) <= 1
 }

@@ -87,6 +87,8 @@ pub proof fn what_is_ruled_out_is_absent(field: Field, shots: [Shot], mark: Mark
   }
 }
 
+// This is why: the marked square is one of the tile's one or two, and a level of 1 on it would
+// round their average up to 1.
 proof fn one_tile_is_right(field: Field, tile: Tile, mark: Mark) {
   require tile.starts_on(field.grid)
   claim if rules_out(readings.read_tile(field, tile), mark, field.grid) {
